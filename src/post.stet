@@ -1,0 +1,195 @@
+// Records who sent each message to whom and who deleted it, and so decides what each person holds.
+// Blind copies are private to this module, which gives them out only with the sender's own copy.
+
+pub type PersonId = distinct Int where it >= 0
+
+// Messages are numbered from 0, in the order that they were sent.
+pub type MessageId = distinct Int where it >= 0
+
+pub type Relation = reply | follow_up | forward
+
+// Where a message truly came from, whatever its headers say.
+pub data Link { relation: Relation, parent: MessageId }
+
+// The people that every reader of a message can see.
+pub data Heading { sender: PersonId, to: List<PersonId> = [], cc: List<PersonId> = [] }
+
+pub fn Heading.is_addressed_to(self, person: PersonId) -> Bool {
+  claim result == (@to + @cc).has(person)
+
+  @to.has(person) or @cc.has(person)
+}
+
+pub type Folder = inbox | sent
+
+// A message in someone's folder, with the blind copies that this copy may show.
+pub data Holding { message: MessageId, bcc: List<PersonId> }
+
+pub type Refusal =
+  | no_recipients
+  | blind_copy_shown
+  | not_received
+  | not_the_sender
+  | never_had
+  | deleted
+
+type Envelope { heading: Heading, bcc: List<PersonId>, link: Link?, deleted_by: List<PersonId> }
+
+fn Envelope.was_received_by(self, person: PersonId) -> Bool {
+  @heading.is_addressed_to(person) or @bcc.has(person)
+}
+
+pub type Post { envelopes: List<Envelope> = [] }
+  // Nobody who gets a blind copy is among the recipients that everyone sees.
+  claim every envelope in @envelopes {
+    every person in envelope.bcc {
+      not envelope.heading.to.has(person) and not envelope.heading.cc.has(person)
+    }
+  }
+  // A parent is older than its child, so the links form trees.
+  claim every at, envelope in @envelopes {
+    if envelope.link is some(link) { Int(link.parent) < at }
+  }
+  // Nobody replies to a message that they haven't received.
+  claim every envelope in @envelopes {
+    if envelope.link is some(link) and link.relation is :reply {
+      Int(link.parent) < @envelopes.size
+        and is_recipient(@envelopes[Int(link.parent)], envelope.heading.sender)
+    }
+  }
+
+spec fn is_recipient(envelope: Envelope, person: PersonId) -> Bool {
+  envelope.heading.to.has(person) or envelope.heading.cc.has(person) or envelope.bcc.has(person)
+}
+
+// The spec's rule for what a folder holds.
+spec fn belongs_in(envelope: Envelope, owner: PersonId, folder: Folder) -> Bool {
+  not envelope.deleted_by.has(owner) and match folder {
+    :inbox => is_recipient(envelope, owner)
+    :sent => envelope.heading.sender == owner
+  }
+}
+
+spec fn is_held(envelope: Envelope, owner: PersonId) -> Bool {
+  belongs_in(envelope, owner, :inbox) or belongs_in(envelope, owner, :sent)
+}
+
+spec fn may_answer(parent: Envelope, person: PersonId, relation: Relation) -> Bool {
+  match relation {
+    :reply => belongs_in(parent, person, :inbox)
+    :follow_up => belongs_in(parent, person, :sent)
+    :forward => is_held(parent, person)
+  }
+}
+
+pub fn Post.new() -> Post {
+  claim result.envelopes.is_empty()
+
+  Post {}
+}
+
+pub fn Post.heading(self, message: MessageId) -> read Heading { @envelopes[Int(message)].heading }
+
+pub fn Post.link(self, message: MessageId) -> Link? { @envelopes[Int(message)].link }
+
+fn Envelope.refusal_to_use(self, person: PersonId) -> Refusal? {
+  if @heading.sender != person and not @was_received_by(person) { return :never_had }
+  if @deleted_by.has(person) { :deleted } else { none }
+}
+
+fn Envelope.refusal_to_answer(self, person: PersonId, relation: Relation) -> Refusal? {
+  match relation {
+    :reply if not @was_received_by(person) => :not_received
+    :follow_up if @heading.sender != person => :not_the_sender
+    else => @refusal_to_use(person)
+  }
+}
+
+// Delivers a message to everyone in `heading` and `bcc`, and keeps a copy for its sender.
+pub fn Post.send(edit self, heading: Heading, bcc: [PersonId], link: Link? = none) -> MessageId {
+  require if link is some(known) { Int(known.parent) < @envelopes.size }
+
+  claim succeeds
+    == (heading.to.size + heading.cc.size + bcc.size > 0
+      and (every person in bcc { not heading.to.has(person) and not heading.cc.has(person) })
+      and if link is some(known) {
+        may_answer((old @envelopes)[Int(known.parent)], heading.sender, known.relation)
+      })
+
+  claim if succeeds {
+    Int(result) == (old @envelopes).size
+      and @envelopes == old @envelopes + [Envelope { heading, bcc, link, deleted_by: [] }]
+  }
+
+  claim if fails { @envelopes == old @envelopes }
+
+  if link is some(known) {
+    parent = @envelopes[Int(known.parent)]
+    if parent.refusal_to_answer(heading.sender, known.relation) is some(refusal) { fail refusal }
+  }
+
+  if heading.to.is_empty() and heading.cc.is_empty() and bcc.is_empty() {
+    fail Refusal.no_recipients
+  }
+
+  if bcc.any(person => heading.is_addressed_to(person)) { fail Refusal.blind_copy_shown }
+
+  message = MessageId(@envelopes.size)
+  @envelopes.push(Envelope { heading, bcc, link, deleted_by: [] })
+  message
+}
+
+// Removes a message from both of one person's folders.
+pub fn Post.delete(edit self, person: PersonId, message: MessageId) {
+  require Int(message) < @envelopes.size
+
+  claim succeeds == is_held((old @envelopes)[Int(message)], person)
+  claim @envelopes.size == (old @envelopes).size
+  claim every at, before in old @envelopes {
+    if succeeds and at == Int(message) {
+      @envelopes[at] == Envelope { ..before, deleted_by: before.deleted_by + [person] }
+    } else {
+      @envelopes[at] == before
+    }
+  }
+
+  if @envelopes[Int(message)].refusal_to_use(person) is some(refusal) { fail refusal }
+  @envelopes[Int(message)].deleted_by.push(person)
+}
+
+// Lists what one of a person's folders holds, oldest first.
+pub fn Post.holdings(self, owner: PersonId, folder: Folder) -> List<Holding> {
+  // Everything that belongs there is there, once, and nothing else is.
+  claim every at, envelope in @envelopes {
+    if belongs_in(envelope, owner, folder) {
+      any held in result { Int(held.message) == at }
+    }
+  }
+
+  claim every held in result {
+    Int(held.message) < @envelopes.size and belongs_in(@envelopes[Int(held.message)], owner, folder)
+  }
+
+  claim every i in 1..result.size { Int(result[i - 1].message) < Int(result[i].message) }
+
+  // Only the sender learns of blind copies, and never from a received copy.
+  claim every held in result {
+    held.bcc.is_empty()
+      or (folder is :sent and @envelopes[Int(held.message)].heading.sender == owner)
+  }
+
+  var holdings = List<Holding>()
+  for at, envelope in @envelopes {
+    if envelope.deleted_by.has(owner) { continue }
+    match folder {
+      :inbox => if envelope.was_received_by(owner) {
+        holdings.push(Holding { message: MessageId(at), bcc: [] })
+      }
+      :sent => if envelope.heading.sender == owner {
+        holdings.push(Holding { message: MessageId(at), bcc: envelope.bcc })
+      }
+    }
+  }
+
+  holdings
+}

@@ -1,0 +1,59 @@
+const ann = PersonId(0)
+const bob = PersonId(1)
+const cat = PersonId(2)
+const dan = PersonId(3)
+const first = MessageId(0)
+
+// Ann has written to Bob, with a blind copy to Cat.
+fn after_one_message() -> Post {
+  var post = Post.new()
+  _ = post.send(Heading { sender: ann, to: [bob] }, [cat]) catch _ { panic("it can be sent") }
+  post
+}
+
+fn Post.answer(edit self, sender: PersonId, relation: Relation) -> MessageId {
+  @send(Heading { sender, to: [dan] }, [], Link { relation, parent: first })
+}
+
+test "only the sender's copy lists the blind copies" {
+  post = after_one_message()
+  expect post.holdings(ann, :sent) == [Holding { message: first, bcc: [cat] }]
+  expect post.holdings(each(bob, cat), :inbox) == [Holding { message: first, bcc: [] }]
+  expect post.holdings(each(ann, dan), :inbox).is_empty()
+  expect post.holdings(each(bob, cat, dan), :sent).is_empty()
+}
+
+test "a message to oneself is in both folders, until it's deleted" {
+  var post = Post.new()
+  _ = post.send(Heading { sender: ann, to: [ann] }, [cat])
+  expect post.holdings(ann, :inbox) == [Holding { message: first, bcc: [] }]
+  expect post.holdings(ann, :sent) == [Holding { message: first, bcc: [cat] }]
+
+  post.delete(ann, first)
+  expect post.holdings(ann, each(Folder.all)).is_empty()
+  expect post.holdings(cat, :inbox).size == 1
+}
+
+test "recipients reply, the sender follows up, and all of them forward" {
+  var post = after_one_message()
+  expect post.answer(each(ann, dan), :reply) fails :not_received
+  expect post.answer(bob, :follow_up) fails :not_the_sender
+  expect post.answer(dan, :forward) fails :never_had
+  expect post.answer(each(bob, cat), :reply) == MessageId(1)
+  expect post.answer(ann, :follow_up) == MessageId(2)
+  expect post.answer(each(ann, bob, cat), :forward) == MessageId(3)
+}
+
+test "a deleted message can't be used again" {
+  var post = after_one_message()
+  post.delete(bob, first)
+  expect post.answer(bob, each(Relation.reply, Relation.forward)) fails :deleted
+  expect post.delete(bob, first) fails :deleted
+  expect post.delete(dan, first) fails :never_had
+}
+
+test "a message needs a recipient, and a blind one can't also be shown" {
+  var post = Post.new()
+  expect post.send(Heading { sender: ann }, []) fails :no_recipients
+  expect post.send(Heading { sender: ann, cc: [bob] }, [bob]) fails :blind_copy_shown
+}
