@@ -1,0 +1,164 @@
+// Reads one statement of a script. Looking up the names that it uses is left to the story.
+import smtp
+import time
+import ./post { Relation }
+import ./words { Mistake, Paragraph, Words }
+
+pub type Statement =
+  | start(Moment)
+  | wait(Duration)
+  | person(Person)
+  | message(Draft)
+  | delete(person: Text, labels: List<Text>)
+
+pub data Person {
+  handle: Text,  // What the script calls them, which also names their mailbox's folder.
+  name: Text,
+  address: Text,
+  zone: time.Offset = 0,  // In minutes east of UTC.
+}
+
+// The earlier message that a draft answers or forwards.
+pub data Source { relation: Relation, label: Text, is_to_all: Bool = false }
+
+pub data Draft {
+  label: Text? = none,
+  sender: Text,
+  source: Source? = none,
+  to: List<Text> = [],
+  cc: List<Text> = [],
+  bcc: List<Text> = [],
+  subject: Text? = none,
+  text: List<Text> = [],
+}
+
+const keywords = ["person", "program", "start", "wait"]
+const name_letters = ascii_set_where(c => c is 'a'..='z' | '0'..='9' | '-' | '_')
+
+pub fn parse(paragraph: Paragraph) -> Statement {
+  var line = Words(paragraph.head)
+  statement: Statement = if line.eat("start") {
+    :start(line.word_as("a time such as 2024-03-04T09:00:00Z", time.parse_moment))
+  } else if line.eat("wait") {
+    :wait(line.word_as("a length of time such as 90s, 2h30m or 3d", parse_wait))
+  } else if line.eat("person") {
+    :person(parse_person(edit line))
+  } else {
+    parse_action(edit line, paragraph.body.map(typed => typed.text))
+  }
+
+  line.expect_end()
+  if statement is not :message(_) and paragraph.body.first() is some(extra) {
+    fail Mistake { line: extra.number, message: "the statement above takes no indented lines" }
+  }
+
+  statement
+}
+
+fn parse_wait(word: Str) -> Duration? {
+  wait = try time.parse_duration(word)
+  if wait >= 0s and wait == Duration.from_seconds(wait.seconds()) { wait } else { none }
+}
+
+// Names are in lower case, so that two people can't share a folder on a disk that ignores case.
+fn parse_name(word: Str) -> Text? {
+  is_name = word.get(0) is some('a'..='z') and word.skip(0, name_letters) == word.size
+  if is_name { word } else { none }
+}
+
+fn read_name(edit line: Words, wanted: Str) -> Text {
+  line.word_as("{wanted} (a-z, then any of a-z, 0-9, - and _)", parse_name)
+}
+
+fn read_names(edit line: Words, wanted: Str) -> List<Text> {
+  var names = List<Text>()
+  loop {
+    names.push(read_name(edit line, wanted))
+    if not line.eat_comma() { return names }
+  }
+}
+
+fn parse_person(edit line: Words) -> Person {
+  handle = read_name(edit line, "a person")
+  if keywords.has(handle) {
+    fail line.mistake("'{handle}' is a keyword, so it can't be a person")
+  }
+
+  name = line.eat_quoted() else handle[..1].upper_ascii() + handle[1..]
+  address = line.eat_as(in_angle_brackets) else "{handle}@example.com"
+  if smtp.Address.parse(address) is none {
+    fail line.mistake("<{address}> isn't a plain ASCII mail address")
+  }
+
+  var person = Person { handle, name, address }
+  if line.eat("zone") {
+    person.zone = line.word_as("an offset such as +01:00", parse_zone)
+  }
+
+  person
+}
+
+fn in_angle_brackets(word: Str) -> Text? { try (try word.strip_prefix("<")).strip_suffix(">") }
+
+fn parse_zone(word: Str) -> time.Offset? {
+  if word.size != 6 or word[0] is not '+' | '-' or word[3] != ':' { return none }
+  hours = try word.bytes[1..3].parse_digits(10)
+  minutes = try word.bytes[4..].parse_digits(10)
+  if minutes > 59 { return none }
+  time.Offset.of((hours * 60 + minutes) * if word[0] == '-' { -1 } else { 1 })
+}
+
+fn parse_action(edit line: Words, take text: List<Text>) -> Statement {
+  label = line.eat_as(word => parse_name(try word.strip_suffix(":")))
+  sender = line.word_as("a statement, such as 'person ann' or 'plan: ann sends …'", parse_name)
+  if line.eat("deletes") {
+    if label is not none { fail line.mistake("only a message can have a label") }
+    return :delete(sender, read_names(edit line, "a message's label"))
+  }
+
+  var draft = Draft { label, sender, text }
+  if line.eat("sends") {
+    draft.subject = line.quoted("a subject")
+  } else {
+    draft.source = parse_source(edit line)
+  }
+
+  while not line.is_at_end() { parse_clause(edit line, edit draft) }
+  :message(draft)
+}
+
+fn parse_source(edit line: Words) -> Source {
+  relation: Relation = if line.eat("replies") {
+    :reply
+  } else if line.eat("follows") {
+    :follow_up
+  } else if line.eat("forwards") {
+    :forward
+  } else {
+    fail line.expected("'sends', 'replies', 'follows up', 'forwards' or 'deletes'")
+  }
+
+  is_to_all = relation is :reply and line.eat("all")
+  match relation {
+    :reply => line.expect_word("to")
+    :follow_up => line.expect_word("up")
+    :forward => {}
+  }
+
+  Source { relation, label: read_name(edit line, "a message's label"), is_to_all }
+}
+
+fn parse_clause(edit line: Words, edit draft: Draft) {
+  if line.eat("to") {
+    draft.to += read_names(edit line, "a person")
+  } else if line.eat("cc") {
+    draft.cc += read_names(edit line, "a person")
+  } else if line.eat("bcc") {
+    draft.bcc += read_names(edit line, "a person")
+  } else if line.eat("subject") {
+    if draft.subject is not none { fail line.mistake("this message already has a subject") }
+    draft.subject = line.quoted("a subject")
+  } else {
+    fail line.expected("'to', 'cc', 'bcc' or 'subject'")
+  }
+}

@@ -1,0 +1,60 @@
+fn parsed(script: Str) -> Statement { parse(words.paragraphs(script)[0]) }
+
+fn mistake_in(script: Str) -> Text {
+  _ = parsed(script) catch mistake { return "{mistake.line}: {mistake.message}" }
+  "no mistake"
+}
+
+test "a person needs only a handle" {
+  expect parsed("person ann")
+    == :person(Person { handle: "ann", name: "Ann", address: "ann@example.com" })
+  expect parsed(`person zoe "Zoë Ng" <z@ng.example> zone -03:30`)
+    == :person(Person { handle: "zoe", name: "Zoë Ng", address: "z@ng.example", zone: -210 })
+}
+
+test "a new message" {
+  expect parsed("plan: ann sends \"Lunch\" to bob, cc cc dan bcc eve\n  Hi\n\n  Ann")
+    == :message(Draft {
+      label: "plan",
+      sender: "ann",
+      to: ["bob", "cc"],
+      cc: ["dan"],
+      bcc: ["eve"],
+      subject: "Lunch",
+      text: ["Hi", "", "Ann"],
+    })
+}
+
+fn source_of(script: Str) -> Source? {
+  if parsed(script) is :message(draft) { draft.source } else { none }
+}
+
+test "messages that come from another" {
+  expect source_of("bob replies to a") == Source { relation: :reply, label: "a" }
+  expect source_of("bob replies all to a")
+    == Source { relation: :reply, label: "a", is_to_all: true }
+  expect source_of("bob follows up a") == Source { relation: :follow_up, label: "a" }
+  expect source_of("bob forwards all to cat") == Source { relation: :forward, label: "all" }
+}
+
+expect parsed("bob deletes a, b") == :delete("bob", ["a", "b"])
+expect parsed("wait 1h30m") == :wait(90m)
+expect parsed("start 1970-01-01T01:00:00+01:00") == :start(Moment.epoch())
+
+test "a mistake says what was expected" {
+  expect mistake_in("ann sends Lunch")
+    == "1: expected a subject in double quotes, but found 'Lunch'"
+  expect mistake_in("ann replies a") == "1: expected 'to', but found 'a'"
+  expect mistake_in("ann forwards a to bob cat")
+    == "1: expected 'to', 'cc', 'bcc' or 'subject', but found 'cat'"
+  expect mistake_in("ann deletes a\n  text") == "2: the statement above takes no indented lines"
+  expect mistake_in("x: ann deletes a") == "1: only a message can have a label"
+  expect mistake_in("person wait") == "1: 'wait' is a keyword, so it can't be a person"
+  expect mistake_in("person ann <ann>") == "1: <ann> isn't a plain ASCII mail address"
+}
+
+test "values that are out of range are refused" {
+  expect parsed(each("wait -1h", "wait 1.5s", "wait 5", "start today")) fails Mistake { .. }
+  expect parsed("person " + each("Ann", "../ann", "1st", "ann bob")) fails Mistake { .. }
+  expect parsed("person ann zone " + each("+24:00", "+01:60", "0100", "+é:00")) fails Mistake { .. }
+}
