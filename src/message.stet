@@ -1,0 +1,62 @@
+// A composed message, and the text of each copy of it.
+import codec
+import sha256
+import smtp
+import time
+import ./headers
+import ./script { Person }
+
+// What every recipient gets. It has no place for blind copies, so quoting it can't reveal one.
+pub data Message {
+  id: Text,  // The Message-ID, without its angle brackets.
+  sent_at: Moment,
+  sender: Person,
+  to: List<Person>,
+  cc: List<Person>,
+  subject: Text,
+  lines: List<Text>,
+}
+
+const max_line_bytes = 998
+
+// The time keeps a script's ids apart, since it sends one message at a time. The hash keeps them
+// apart from other scripts' ids, so that several outputs can be loaded into one server.
+pub fn new_id(sent_at: Moment, sender: Person, contents: [Text]) -> Text {
+  digits = time.format(sent_at).cut('.').0.bytes.filter(byte => byte.is_digit()).utf8_lossy()
+  hash = sha256.sha256("{sender.address}\n{contents.join("\n")}")
+  (_, domain) = sender.address.cut_last('@')
+  "{digits}.{codec.hex(hash[..8])}@{domain else panic("an address was checked when it was read")}"
+}
+
+// Returns one copy of a message. It lists `bcc`, which is empty unless the copy is the sender's.
+pub fn copy_text(message: Message, bcc: [Person]) -> Text {
+  headers.field("Bcc", headers.address_words(bcc)) + head(message) + text_part(message.lines)
+}
+
+fn head(message: Message) -> Text {
+  to: List<Text> = if message.to.is_empty() and message.cc.is_empty() {
+    ["undisclosed-recipients:;"]
+  } else {
+    headers.address_words(message.to)
+  }
+
+  [
+    headers.field("From", headers.address_words([message.sender])),
+    headers.field("To", to),
+    headers.field("Cc", headers.address_words(message.cc)),
+    headers.field("Subject", headers.text_words(message.subject)),
+    headers.field("Date", [headers.date(message.sent_at, message.sender.zone)]),
+    headers.field("Message-ID", ["<{message.id}>"]),
+    "MIME-Version: 1.0\n",
+  ].join("")
+}
+
+fn text_part(lines: [Text]) -> Text {
+  text = lines.join("\n") + "\n"
+  start = "Content-Type: text/plain; charset=UTF-8\nContent-Transfer-Encoding:"
+  if text.is_ascii() and lines.all(line => line.size <= max_line_bytes) {
+    "{start} 7bit\n\n{text}"
+  } else {
+    "{start} quoted-printable\n\n{smtp.quoted_printable(text).replace("\r\n", "\n")}"
+  }
+}

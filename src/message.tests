@@ -1,0 +1,53 @@
+import extra/mime
+
+const ann = Person { handle: "ann", name: "Ann Lee", address: "ann@lee.example", zone: 60 }
+const bob = Person { handle: "bob", name: "Bob", address: "bob@example.com" }
+
+fn lunch() -> Message {
+  Message {
+    id: "1@lee.example",
+    sent_at: Moment.epoch(),
+    sender: ann,
+    to: [bob],
+    cc: [],
+    subject: "Lunch",
+    lines: ["Noon?"],
+  }
+}
+
+test "a received copy" {
+  expect copy_text(lunch(), []) == """
+    From: Ann Lee <ann@lee.example>
+    To: Bob <bob@example.com>
+    Subject: Lunch
+    Date: Thu, 1 Jan 1970 01:00:00 +0100
+    Message-ID: <1@lee.example>
+    MIME-Version: 1.0
+    Content-Type: text/plain; charset=UTF-8
+    Content-Transfer-Encoding: 7bit
+
+    Noon?
+
+    """
+}
+
+test "the sender's copy of a message that has only blind copies" {
+  expect copy_text(Message { ..lunch(), to: [] }, [bob]).starts_with(
+    "Bcc: Bob <bob@example.com>\nFrom: Ann Lee <ann@lee.example>\nTo: undisclosed-recipients:;\n"
+  )
+}
+
+test "a mail library reads back text that isn't ASCII, or has long lines" {
+  line = each("café = 1 ", "x", ".", "From ").repeat(each(1, 998, 999))
+  written = copy_text(Message { ..lunch(), lines: [line, "", line] }, [])
+  expect written.is_ascii() and written.lines().all(row => row.size <= 998)
+
+  (part, errors) = mime.parse(written, mime.Limits {})
+  expect errors.is_empty() and part.text_strict() == "{line}\n\n{line}\n"
+}
+
+test "an id has the time, a hash of the contents and the sender's domain" {
+  id = new_id(Moment.epoch(), ann, ["Lunch"])
+  expect id.starts_with("19700101000000.") and id.ends_with("@lee.example")
+  expect id != new_id(Moment.epoch(), ann, ["Dinner"])
+}
