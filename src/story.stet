@@ -1,0 +1,180 @@
+// Plays a script from top to bottom: looks up its names, keeps its clock, and has each message
+// composed and delivered.
+import ./addressing { Named }
+import ./compose
+import ./message { Message }
+import ./post { Heading, Link, MessageId, PersonId, Post, Refusal }
+import ./script { Draft, Person, Source, Statement }
+import ./words { Mistake }
+
+const default_start = Moment.from_seconds(1_704_704_400)  // 2024-01-08T09:00:00Z
+const time_per_message = 5m
+
+// A Date header's year runs from 1900 to 9999. These leave a day at each end for time zones.
+const earliest = Moment.from_seconds(-2_208_902_400)
+const latest = Moment.from_seconds(253_402_214_399)
+
+// `people` is indexed by PersonId, and `messages` and `labels` by MessageId.
+pub type Story {
+  pub readonly people: List<Person> = [],
+  pub readonly post: Post = Post.new(),
+  pub readonly messages: List<Message> = [],
+  labels: List<Text> = [],
+  by_handle: Map<Text, PersonId> = Map(),
+  by_label: Map<Text, MessageId> = Map(),
+  handles_by_address: Map<Text, Text> = Map(),
+  clock: Moment? = none,  // When the next message is sent, once anything has set it.
+}
+
+// A mistake that doesn't know its line yet.
+data Problem { message: Text }
+
+pub fn play(source: [u8]) -> Story {
+  var story = Story {}
+  for paragraph in words.paragraphs(source) {
+    story.apply(script.parse(paragraph)) catch Problem { message: reason } {
+      fail Mistake { line: paragraph.head.number, message: reason }
+    }
+  }
+
+  story
+}
+
+pub fn Story.person(self, id: PersonId) -> read Person { @people[Int(id)] }
+
+pub fn Story.persons(self, ids: [PersonId]) -> List<Person> { ids.map(id => @person(id)) }
+
+pub fn Story.message(self, id: MessageId) -> read Message { @messages[Int(id)] }
+
+// The script's label for a message, or else its number, as in "#3".
+pub fn Story.label(self, id: MessageId) -> Str { @labels[Int(id)] }
+
+fn Story.now(self) -> Moment { @clock else default_start }
+
+fn Story.apply(edit self, statement: Statement) {
+  match statement {
+    :start(moment) => {
+      if @clock is not none {
+        fail Problem { message: "'start' can come only once, before any message or wait" }
+      }
+
+      @clock = moment
+    }
+    :wait(duration) => @clock = @now() + duration
+    :person(person) => @add_person(person)
+    :message(draft) => @send(draft)
+    :delete(handle, labels) => for label in labels { @delete(handle, label) }
+  }
+}
+
+fn Story.add_person(edit self, person: Person) {
+  if @by_handle.has(person.handle) {
+    fail Problem { message: "there's already a person called {person.handle}" }
+  }
+
+  address = person.address.lower_ascii()
+  if @handles_by_address.get(address) is some(other) {
+    fail Problem { message: "{other} already has the address <{person.address}>" }
+  }
+
+  @handles_by_address[address] = person.handle
+  @by_handle[person.handle] = PersonId(@people.size)
+  @people.push(person)
+}
+
+fn Story.find_person(self, handle: Str) -> PersonId {
+  @by_handle.get(handle)
+    else fail Problem { message: "there's no 'person {handle}' above this line" }
+}
+
+fn Story.find_message(self, label: Str) -> MessageId {
+  @by_label.get(label)
+    else fail Problem { message: "no message above this line is labeled {label}" }
+}
+
+fn Story.delete(edit self, handle: Str, label: Str) {
+  @post.delete(@find_person(handle), @find_message(label)) catch Refusal(refusal) {
+    fail explain(refusal, handle, label)
+  }
+}
+
+fn Story.find_named(self, draft: Draft) -> Named {
+  var seen = Set<Text>()
+  for handle in draft.to + draft.cc + draft.bcc {
+    if seen.has(handle) {
+      fail Problem { message: "{handle} is listed twice as a recipient" }
+    }
+
+    seen.add(handle)
+  }
+
+  Named {
+    to: draft.to.map(handle => @find_person(handle)),
+    cc: draft.cc.map(handle => @find_person(handle)),
+    bcc: draft.bcc.map(handle => @find_person(handle)),
+  }
+}
+
+// Who the sender's program addresses a message to, before the script adds anyone.
+fn Story.filled_in(self, sender: PersonId, source: Source?) -> Heading {
+  some(known) = source else return Heading { sender }
+  original = @post.heading(@find_message(known.label))
+  match known.relation {
+    :reply => addressing.for_reply(original, sender, known.is_to_all)
+    :follow_up => Heading { ..original, sender }
+    :forward => Heading { sender }
+  }
+}
+
+fn Story.send(edit self, draft: Draft) {
+  label = draft.label else "#{@messages.size + 1}"
+  if @by_label.has(label) {
+    fail Problem { message: "another message is already labeled {label}" }
+  }
+
+  sent_at = @now()
+  if not earliest <= sent_at <= latest {
+    fail Problem { message: "a message has to be sent between 1900-01-02 and 9999-12-30" }
+  }
+
+  named = @find_named(draft)
+  heading = addressing.with_named(@filled_in(@find_person(draft.sender), draft.source), named)
+  link: Link? = if draft.source is some(source) {
+    Link { relation: source.relation, parent: @find_message(source.label) }
+  } else {
+    none
+  }
+
+  id = @post.send(heading, named.bcc, link) catch refusal {
+    fail explain(refusal, draft.sender, draft.source?.label else label)
+  }
+
+  window = compose.Window {
+    sent_at,
+    sender: @person(heading.sender),
+    to: @persons(heading.to),
+    cc: @persons(heading.cc),
+    subject: draft.subject,
+    text: draft.text,
+    link,
+  }
+
+  @messages.push(compose.compose(window, @messages))
+  @labels.push(label)
+  @by_label[label] = id
+  @clock = sent_at + time_per_message
+}
+
+// `label` names the message that the person tried to use.
+fn explain(refusal: Refusal, handle: Str, label: Str) -> Problem {
+  message: Text = match refusal {
+    :no_recipients => "this message needs a recipient: add 'to', 'cc' or 'bcc'"
+    :blind_copy_shown => panic("with_named moves blind copies out of the heading")
+    :not_received => "{handle} didn't receive {label}, so can't reply to it"
+    :not_the_sender => "{handle} didn't send {label}, so can't follow it up"
+    :never_had => "{handle} never sent or received {label}"
+    :deleted => "{handle} has already deleted {label}"
+  }
+
+  Problem { message }
+}

@@ -1,0 +1,69 @@
+import time
+
+const cast = "person ann\nperson bob\nperson cat\nperson dan\n"
+const opening = cast + "a: ann sends \"Lunch\" to bob cc cat bcc dan\n"
+
+// Who the script's last message is addressed to, as "To / Cc".
+fn last_recipients(script_text: Str) -> Text {
+  last = play(script_text).messages.last() else panic("the script sends something")
+  [last.to, last.cc].map(people => people.map(person => person.handle).join(" ")).join(" / ")
+}
+
+fn mistake_after_opening(rest: Str) -> Text {
+  _ = play(opening + rest) catch mistake { return "{mistake.line}: {mistake.message}" }
+  "no mistake"
+}
+
+test "an answer never goes to the blind copies of the original" {
+  expect last_recipients(opening + "bob replies to a") == "ann / "
+  expect last_recipients(opening + "bob replies all to a") == "ann / cat"
+  expect last_recipients(opening + "dan replies all to a") == "ann / bob cat"
+  expect last_recipients(opening + "ann follows up a") == "bob / cat"
+  expect last_recipients(opening + "ann forwards a to cat") == "cat / "
+}
+
+test "the clock moves with each message and each wait" {
+  send = "ann sends \"x\" to bob\n"
+  story = play("{cast}start 2030-01-01T00:00:00Z\n{send}{send}wait 2d\n{send}")
+  expect story.messages.map(sent => time.format(sent.sent_at))
+    == ["2030-01-01T00:00:00.000Z", "2030-01-01T00:05:00.000Z", "2030-01-03T00:10:00.000Z"]
+  expect story.label(MessageId(2)) == "#3"
+}
+
+test "a message's date has to fit in a header" {
+  send = "\nann sends \"x\" to bob"
+  expect play(
+    cast + "start " + each("1900-01-02T00:00:00Z", "9999-12-30T23:59:59Z") + send
+  ).messages.size == 1
+  expect play(
+    cast + "start " + each("1900-01-01T23:59:59Z", "9999-12-31T00:00:00Z") + send
+  ) fails Mistake { line: 6, .. }
+  expect play(cast + "wait 9000y\n".repeat(each(1, 5000)) + send) fails Mistake { .. }
+}
+
+test "a story that can't happen is refused" {
+  expect mistake_after_opening("b: bob replies to a\ncat replies to b")
+    == "7: cat didn't receive b, so can't reply to it"
+  expect mistake_after_opening("ann replies to a")
+    == "6: ann didn't receive a, so can't reply to it"
+  expect mistake_after_opening("bob follows up a") == "6: bob didn't send a, so can't follow it up"
+  expect mistake_after_opening("bob deletes a\nbob forwards a to cat")
+    == "7: bob has already deleted a"
+  expect mistake_after_opening("person eve\neve deletes a") == "7: eve never sent or received a"
+  expect mistake_after_opening("bob forwards a")
+    == "6: this message needs a recipient: add 'to', 'cc' or 'bcc'"
+}
+
+test "names are declared once, before they're used" {
+  expect mistake_after_opening("eve replies to a") == "6: there's no 'person eve' above this line"
+  expect mistake_after_opening("b: bob replies to b")
+    == "6: no message above this line is labeled b"
+  expect mistake_after_opening("a: bob replies to a") == "6: another message is already labeled a"
+  expect mistake_after_opening("person ann") == "6: there's already a person called ann"
+  expect mistake_after_opening("person eve <ANN@example.com>")
+    == "6: ann already has the address <ANN@example.com>"
+  expect mistake_after_opening("bob forwards a to cat bcc cat")
+    == "6: cat is listed twice as a recipient"
+  expect mistake_after_opening("start 2030-01-01T00:00:00Z")
+    == "6: 'start' can come only once, before any message or wait"
+}
