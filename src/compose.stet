@@ -1,7 +1,9 @@
 // Does what a person's mail program does when they press Send.
+import ./habits { Habits }
 import ./message { Message }
 import ./post { Link }
 import ./script { Person }
+import ./subjects
 
 // What the sender filled in, apart from blind copies, which play no part in composing.
 pub data Window {
@@ -15,9 +17,12 @@ pub data Window {
 }
 
 // `earlier` is every message so far, indexed by MessageId.
-pub fn compose(window: Window, earlier: [Message]) -> Message {
+pub fn compose(window: Window, program: Habits, earlier: [Message]) -> Message {
   parent = window.link.map(link => earlier[Int(link.parent)])
-  subject = window.subject else parent?.subject else ""
+  subject = subjects.shortened(
+    window.subject else filled_in_subject(window.link, program, earlier),
+    program,
+  )
   Message {
     id: message.new_id(window.sent_at, window.sender, [parent?.id else "", subject] + window.text),
     sent_at: window.sent_at,
@@ -27,4 +32,9 @@ pub fn compose(window: Window, earlier: [Message]) -> Message {
     subject,
     lines: window.text,
   }
+}
+
+fn filled_in_subject(link: Link?, program: Habits, earlier: [Message]) -> Text {
+  known = link else return ""
+  subjects.derived(earlier[Int(known.parent)].subject, known.relation, program)
 }

@@ -2,6 +2,7 @@
 // composed and delivered.
 import ./addressing { Named }
 import ./compose
+import ./habits { Habits }
 import ./message { Message }
 import ./post { Heading, Link, MessageId, PersonId, Post, Refusal }
 import ./script { Draft, Person, Source, Statement }
@@ -159,7 +160,7 @@ fn Story.send(edit self, draft: Draft) {
     link,
   }
 
-  @messages.push(compose.compose(window, @messages))
+  @messages.push(compose.compose(window, Habits {}, @messages))
   @labels.push(label)
   @by_label[label] = id
   @clock = sent_at + time_per_message

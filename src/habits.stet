@@ -1,0 +1,17 @@
+// The habits that tell mail programs apart.
+
+pub data Habits {
+  reply_prefix: Text = "Re:",
+  forward_prefix: Text = "Fwd:",
+  prefixing: Prefixing = :once,
+  subject_limit: SubjectLimit? = none,
+}
+
+pub type SubjectLimit = Int where it >= 1
+
+// What a program does about the prefixes that a subject already has.
+pub type Prefixing =
+  | once     // Adds its own, unless the subject begins with it.
+  | stack    // Always adds its own.
+  | replace  // Removes every prefix that it knows, and adds its own.
+  | count    // Counts the replies, as in "Re[3]:".

@@ -1,0 +1,26 @@
+import ./habits { Prefixing }
+
+fn reply(subject: Str, prefixing: Prefixing, reply_prefix: Str = "Re:") -> Text {
+  derived(subject, :reply, Habits { prefixing, reply_prefix })
+}
+
+test "every program marks the first reply and the first forward" {
+  program = Habits { prefixing: each(Prefixing.all) }
+  expect derived("Note: lunch", each(Relation.reply, Relation.follow_up), program)
+    == "Re: Note: lunch"
+  expect derived("Lunch", :forward, program) == "Fwd: Lunch"
+  expect derived("", :reply, program) == "Re:"
+}
+
+expect reply("RE: Lunch", :once) == "RE: Lunch"
+expect reply("AW: Re: Lunch", :once) == "Re: AW: Re: Lunch"
+expect reply("Re: Lunch", :stack) == "Re: Re: Lunch"
+expect reply("Re[2]: Fwd: sv : Lunch: when?", :replace, "AW:") == "AW: Lunch: when?"
+expect reply("Ответ: Re: Lunch", :replace, "Ответ:") == "Ответ: Lunch"
+expect reply("Re: Lunch", :count) == "Re[2]: Lunch"
+expect reply("AW: Re[2]: Fwd: Lunch", :count) == "Re[4]: Fwd: Lunch"
+expect reply("Re[9223372036854775807]: x", :count) == "Re: Re[9223372036854775807]: x"
+expect reply("Lunch", each(Prefixing.all), "") == "Lunch"
+
+expect shortened("Re: Café at noon", Habits { subject_limit: 9 }) == "Re: Café"
+expect shortened("Re: Café at noon", Habits {}) == "Re: Café at noon"
