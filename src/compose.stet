@@ -2,6 +2,7 @@
 import ./habits { Habits }
 import ./message { Message }
 import ./post { Link }
+import ./quoting
 import ./script { Person }
 import ./subjects
 
@@ -18,23 +19,42 @@ pub data Window {
 
 // `earlier` is every message so far, indexed by MessageId.
 pub fn compose(window: Window, program: Habits, earlier: [Message]) -> Message {
-  parent = window.link.map(link => earlier[Int(link.parent)])
-  subject = subjects.shortened(
-    window.subject else filled_in_subject(window.link, program, earlier),
-    program,
-  )
-  Message {
-    id: message.new_id(window.sent_at, window.sender, [parent?.id else "", subject] + window.text),
+  var composed = Message {
+    id: "",
     sent_at: window.sent_at,
     sender: window.sender,
     to: window.to,
     cc: window.cc,
-    subject,
-    lines: window.text,
+    subject: "",
+    lines: quoting.signed(window.text, program),
   }
+
+  var parent_id = ""
+  if window.link is some(link) {
+    parent = earlier[Int(link.parent)]
+    parent_id = parent.id
+    build_on(edit composed, parent, link, program)
+  }
+
+  composed.subject = subjects.shortened(window.subject else composed.subject, program)
+  composed.id =
+    message.new_id(window.sent_at, window.sender, [parent_id, composed.subject] + window.text)
+  composed
 }
 
-fn filled_in_subject(link: Link?, program: Habits, earlier: [Message]) -> Text {
-  known = link else return ""
-  subjects.derived(earlier[Int(known.parent)].subject, known.relation, program)
+// Adds what a program takes from the message that's being answered or forwarded.
+fn build_on(edit composed: Message, parent: Message, link: Link, program: Habits) {
+  composed.subject = subjects.derived(parent.subject, link.relation, program)
+  if link.relation is not :forward {
+    composed.lines = quoting.reply(composed.lines, parent, program)
+    return
+  }
+
+  match program.forwarding {
+    :attached => composed.attachment = link.parent
+    :inline => {
+      composed.lines = quoting.inline_forward(composed.lines, parent, program)
+      composed.attachment = parent.attachment
+    }
+  }
 }

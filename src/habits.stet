@@ -5,6 +5,9 @@ pub data Habits {
   forward_prefix: Text = "Fwd:",
   prefixing: Prefixing = :once,
   subject_limit: SubjectLimit? = none,
+  quoting: Quoting = :below,
+  forwarding: Forwarding = :inline,
+  signature: Text = "",
 }
 
 pub type SubjectLimit = Int where it >= 1
@@ -15,3 +18,12 @@ pub type Prefixing =
   | stack    // Always adds its own.
   | replace  // Removes every prefix that it knows, and adds its own.
   | count    // Counts the replies, as in "Re[3]:".
+
+// Where a reply puts the text that it answers.
+pub type Quoting =
+  | below    // Marked with ">", below the answer.
+  | above    // Marked with ">", above the answer.
+  | block    // Unmarked, below the answer and a summary of its headers.
+  | nothing  // Nowhere.
+
+pub type Forwarding = inline | attached

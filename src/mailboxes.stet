@@ -29,7 +29,7 @@ table mbox_name(folder: Folder) -> Str {
 }
 
 fn copy_text(played: Story, held: Holding) -> Text {
-  message.copy_text(played.message(held.message), played.persons(held.bcc))
+  message.copy_text(played.message(held.message), played.persons(held.bcc), played.messages)
 }
 
 fn add_mbox(edit tree: TreeWriter, path: Str, played: Story, holdings: [Holding]) {

@@ -4,6 +4,7 @@ import sha256
 import smtp
 import time
 import ./headers
+import ./post { MessageId }
 import ./script { Person }
 
 // What every recipient gets. It has no place for blind copies, so quoting it can't reveal one.
@@ -15,9 +16,13 @@ pub data Message {
   cc: List<Person>,
   subject: Text,
   lines: List<Text>,
+  attachment: MessageId? = none,
 }
 
 const max_line_bytes = 998
+
+const attachment_head =
+  "Content-Type: message/rfc822\nContent-Disposition: attachment; filename=\"forwarded.eml\"\n\n"
 
 // The time keeps a script's ids apart, since it sends one message at a time. The hash keeps them
 // apart from other scripts' ids, so that several outputs can be loaded into one server.
@@ -29,8 +34,22 @@ pub fn new_id(sent_at: Moment, sender: Person, contents: [Text]) -> Text {
 }
 
 // Returns one copy of a message. It lists `bcc`, which is empty unless the copy is the sender's.
-pub fn copy_text(message: Message, bcc: [Person]) -> Text {
-  headers.field("Bcc", headers.address_words(bcc)) + head(message) + text_part(message.lines)
+// `all` is every message, indexed by MessageId.
+pub fn copy_text(message: Message, bcc: [Person], all: [Message]) -> Text {
+  var text = headers.field("Bcc", headers.address_words(bcc))
+  var current: read Message = message, open_boundaries = List<Text>()
+  while current.attachment is some(attached) {
+    boundary = "=_{current.id.cut('@').0}"
+    text.add(head(current))
+    text.add("Content-Type: multipart/mixed;\n boundary=\"{boundary}\"\n\n")
+    text.add("--{boundary}\n{text_part(current.lines)}\n--{boundary}\n{attachment_head}")
+    open_boundaries.push(boundary)
+    current = all[Int(attached)]
+  }
+
+  text.add(head(current) + text_part(current.lines))
+  while open_boundaries.pop() is some(boundary) { text.add("\n--{boundary}--\n") }
+  text
 }
 
 fn head(message: Message) -> Text {

@@ -16,7 +16,7 @@ fn lunch() -> Message {
 }
 
 test "a received copy" {
-  expect copy_text(lunch(), []) == """
+  expect copy_text(lunch(), [], []) == """
     From: Ann Lee <ann@lee.example>
     To: Bob <bob@example.com>
     Subject: Lunch
@@ -32,14 +32,14 @@ test "a received copy" {
 }
 
 test "the sender's copy of a message that has only blind copies" {
-  expect copy_text(Message { ..lunch(), to: [] }, [bob]).starts_with(
+  expect copy_text(Message { ..lunch(), to: [] }, [bob], []).starts_with(
     "Bcc: Bob <bob@example.com>\nFrom: Ann Lee <ann@lee.example>\nTo: undisclosed-recipients:;\n"
   )
 }
 
 test "a mail library reads back text that isn't ASCII, or has long lines" {
   line = each("café = 1 ", "x", ".", "From ").repeat(each(1, 998, 999))
-  written = copy_text(Message { ..lunch(), lines: [line, "", line] }, [])
+  written = copy_text(Message { ..lunch(), lines: [line, "", line] }, [], [])
   expect written.is_ascii() and written.lines().all(row => row.size <= 998)
 
   (part, errors) = mime.parse(written, mime.Limits {})
@@ -50,4 +50,14 @@ test "an id has the time, a hash of the contents and the sender's domain" {
   id = new_id(Moment.epoch(), ann, ["Lunch"])
   expect id.starts_with("19700101000000.") and id.ends_with("@lee.example")
   expect id != new_id(Moment.epoch(), ann, ["Dinner"])
+}
+
+test "an attached message is whole, with its own attachment and no blind copies" {
+  inner = Message { ..lunch(), id: "2@lee.example", lines: ["See."], attachment: MessageId(0) }
+  outer = Message { ..lunch(), id: "3@lee.example", lines: ["Look."], attachment: MessageId(1) }
+  all = [lunch(), inner, outer]
+
+  (part, errors) = mime.parse(copy_text(outer, [bob], all), mime.Limits {})
+  expect errors.is_empty() and part.body_parts("text/plain")[0].text_strict() == "Look.\n"
+  expect part.attachments()[0].decoded_body_strict() == copy_text(inner, [], all).bytes
 }
