@@ -3,6 +3,7 @@ import ./habits { Habits }
 import ./message { Message }
 import ./post { Link }
 import ./quoting
+import ./reply_headers
 import ./script { Person }
 import ./subjects
 
@@ -45,6 +46,7 @@ pub fn compose(window: Window, program: Habits, earlier: [Message]) -> Message {
 // Adds what a program takes from the message that's being answered or forwarded.
 fn build_on(edit composed: Message, parent: Message, link: Link, program: Habits) {
   composed.subject = subjects.derived(parent.subject, link.relation, program)
+  composed.reply_headers = reply_headers.derived(link, parent.reply_headers, program)
   if link.relation is not :forward {
     composed.lines = quoting.reply(composed.lines, parent, program)
     return

@@ -8,6 +8,9 @@ pub data Habits {
   quoting: Quoting = :below,
   forwarding: Forwarding = :inline,
   signature: Text = "",
+  writes_in_reply_to: Bool = true,
+  references: References = :full,
+  links_forwards: Bool = false,  // Whether a forward has reply headers too.
 }
 
 pub type SubjectLimit = Int where it >= 1
@@ -27,3 +30,10 @@ pub type Quoting =
   | nothing  // Nowhere.
 
 pub type Forwarding = inline | attached
+
+// Which earlier messages a program lists in References.
+pub type References =
+  | full     // All that the parent lists, and the parent.
+  | ends     // The first that the parent lists, and the parent.
+  | parent   // Only the parent.
+  | nothing  // It leaves the header out.

@@ -5,6 +5,7 @@ import smtp
 import time
 import ./headers
 import ./post { MessageId }
+import ./reply_headers { ReplyHeaders }
 import ./script { Person }
 
 // What every recipient gets. It has no place for blind copies, so quoting it can't reveal one.
@@ -15,6 +16,7 @@ pub data Message {
   to: List<Person>,
   cc: List<Person>,
   subject: Text,
+  reply_headers: ReplyHeaders = ReplyHeaders {},
   lines: List<Text>,
   attachment: MessageId? = none,
 }
@@ -40,24 +42,27 @@ pub fn copy_text(message: Message, bcc: [Person], all: [Message]) -> Text {
   var current: read Message = message, open_boundaries = List<Text>()
   while current.attachment is some(attached) {
     boundary = "=_{current.id.cut('@').0}"
-    text.add(head(current))
+    text.add(head(current, all))
     text.add("Content-Type: multipart/mixed;\n boundary=\"{boundary}\"\n\n")
     text.add("--{boundary}\n{text_part(current.lines)}\n--{boundary}\n{attachment_head}")
     open_boundaries.push(boundary)
     current = all[Int(attached)]
   }
 
-  text.add(head(current) + text_part(current.lines))
+  text.add(head(current, all) + text_part(current.lines))
   while open_boundaries.pop() is some(boundary) { text.add("\n--{boundary}--\n") }
   text
 }
 
-fn head(message: Message) -> Text {
+fn head(message: Message, all: [Message]) -> Text {
   to: List<Text> = if message.to.is_empty() and message.cc.is_empty() {
     ["undisclosed-recipients:;"]
   } else {
     headers.address_words(message.to)
   }
+
+  var answered = List<Text>()
+  if message.reply_headers.in_reply_to is some(id) { answered.push(bracketed_id(all[Int(id)])) }
 
   [
     headers.field("From", headers.address_words([message.sender])),
@@ -65,10 +70,17 @@ fn head(message: Message) -> Text {
     headers.field("Cc", headers.address_words(message.cc)),
     headers.field("Subject", headers.text_words(message.subject)),
     headers.field("Date", [headers.date(message.sent_at, message.sender.zone)]),
-    headers.field("Message-ID", ["<{message.id}>"]),
+    headers.field("Message-ID", [bracketed_id(message)]),
+    headers.field("In-Reply-To", answered),
+    headers.field(
+      "References",
+      message.reply_headers.references.map(id => bracketed_id(all[Int(id)])),
+    ),
     "MIME-Version: 1.0\n",
   ].join("")
 }
+
+fn bracketed_id(message: Message) -> Text { "<{message.id}>" }
 
 fn text_part(lines: [Text]) -> Text {
   text = lines.join("\n") + "\n"

@@ -61,3 +61,14 @@ test "an attached message is whole, with its own attachment and no blind copies"
   expect errors.is_empty() and part.body_parts("text/plain")[0].text_strict() == "Look.\n"
   expect part.attachments()[0].decoded_body_strict() == copy_text(inner, [], all).bytes
 }
+
+test "reply headers name messages by their ids" {
+  all = [lunch(), Message { ..lunch(), id: "2@lee.example" }]
+  reply_headers = ReplyHeaders {
+    in_reply_to: MessageId(1),
+    references: [MessageId(0), MessageId(1)],
+  }
+
+  expect copy_text(Message { ..lunch(), id: "3@lee.example", reply_headers }, [], all)
+    .contains("\nIn-Reply-To: <2@lee.example>\nReferences: <1@lee.example> <2@lee.example>\n")
+}
