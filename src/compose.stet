@@ -27,6 +27,7 @@ pub fn compose(window: Window, program: Habits, earlier: [Message]) -> Message {
     to: window.to,
     cc: window.cc,
     subject: "",
+    mailer: program.mailer,
     lines: quoting.signed(window.text, program),
   }
 

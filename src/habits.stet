@@ -1,6 +1,8 @@
-// The habits that tell mail programs apart.
+// The habits that tell mail programs apart, and the settings that choose them in a script.
+import ./words { Line, Mistake, Words }
 
 pub data Habits {
+  mailer: Text = "",  // What it calls itself in X-Mailer.
   reply_prefix: Text = "Re:",
   forward_prefix: Text = "Fwd:",
   prefixing: Prefixing = :once,
@@ -37,3 +39,52 @@ pub type References =
   | ends     // The first that the parent lists, and the parent.
   | parent   // Only the parent.
   | nothing  // It leaves the header out.
+
+// Applies one of the indented lines below `program`.
+pub fn Habits.set(edit self, setting: Line) {
+  var line = Words(setting)
+  if line.is_at_end() { return }
+
+  if line.eat("mailer") {
+    @mailer = line.quoted("a name")
+  } else if line.eat("reply-prefix") {
+    @reply_prefix = line.quoted("a prefix").trim()
+  } else if line.eat("forward-prefix") {
+    @forward_prefix = line.quoted("a prefix").trim()
+  } else if line.eat("prefixes") {
+    @prefixing = line.word_as(one_of(Prefixing.all.map(choice => choice.name)), Prefixing.from_name)
+  } else if line.eat("subject-limit") {
+    @subject_limit = read_limit(edit line)
+  } else if line.eat("quote") {
+    @quoting = line.word_as(one_of(Quoting.all.map(choice => choice.name)), Quoting.from_name)
+  } else if line.eat("forward") {
+    @forwarding =
+      line.word_as(one_of(Forwarding.all.map(choice => choice.name)), Forwarding.from_name)
+  } else if line.eat("signature") {
+    @signature = line.quoted("a signature")
+  } else if line.eat("in-reply-to") {
+    @writes_in_reply_to = read_yes_or_no(edit line)
+  } else if line.eat("references") {
+    @references =
+      line.word_as(one_of(References.all.map(choice => choice.name)), References.from_name)
+  } else if line.eat("link-forwards") {
+    @links_forwards = read_yes_or_no(edit line)
+  } else {
+    fail line.expected("a habit, such as 'quote', 'prefixes' or 'references'")
+  }
+
+  line.expect_end()
+}
+
+fn one_of(names: [Str]) -> Text { "one of {names.join(", ")}" }
+
+fn read_limit(edit line: Words) -> SubjectLimit? {
+  if line.eat("no") { return none }
+  line.word_as("a number from 1 up, or 'no'", word => SubjectLimit.of(try word.to_int()))
+}
+
+fn read_yes_or_no(edit line: Words) -> Bool {
+  if line.eat("yes") { return true }
+  if line.eat("no") { return false }
+  fail line.expected("'yes' or 'no'")
+}

@@ -17,6 +17,7 @@ pub data Message {
   cc: List<Person>,
   subject: Text,
   reply_headers: ReplyHeaders = ReplyHeaders {},
+  mailer: Text = "",
   lines: List<Text>,
   attachment: MessageId? = none,
 }
@@ -76,6 +77,7 @@ fn head(message: Message, all: [Message]) -> Text {
       "References",
       message.reply_headers.references.map(id => bracketed_id(all[Int(id)])),
     ),
+    headers.field("X-Mailer", headers.text_words(message.mailer)),
     "MIME-Version: 1.0\n",
   ].join("")
 }

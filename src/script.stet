@@ -2,12 +2,13 @@
 import smtp
 import time
 import ./post { Relation }
-import ./words { Mistake, Paragraph, Words }
+import ./words { Line, Mistake, Paragraph, Words }
 
 pub type Statement =
   | start(Moment)
   | wait(Duration)
-  | person(Person)
+  | program(name: Text, like: Text, settings: List<Line>)
+  | person(Person, program: Text)
   | message(Draft)
   | delete(person: Text, labels: List<Text>)
 
@@ -32,6 +33,8 @@ pub data Draft {
   text: List<Text> = [],
 }
 
+pub const default_program = "standard"
+
 const keywords = ["person", "program", "start", "wait"]
 const name_letters = ascii_set_where(c => c is 'a'..='z' | '0'..='9' | '-' | '_')
 
@@ -42,13 +45,17 @@ pub fn parse(paragraph: Paragraph) -> Statement {
   } else if line.eat("wait") {
     :wait(line.word_as("a length of time such as 90s, 2h30m or 3d", parse_wait))
   } else if line.eat("person") {
-    :person(parse_person(edit line))
+    parse_person(edit line)
+  } else if line.eat("program") {
+    name = read_name(edit line, "a program")
+    like = if line.eat("like") { read_name(edit line, "a program") } else { default_program }
+    :program(name, like, paragraph.body)
   } else {
     parse_action(edit line, paragraph.body.map(typed => typed.text))
   }
 
   line.expect_end()
-  if statement is not :message(_) and paragraph.body.first() is some(extra) {
+  if statement is not :message(_) | :program(_, _, _) and paragraph.body.first() is some(extra) {
     fail Mistake { line: extra.number, message: "the statement above takes no indented lines" }
   }
 
@@ -78,7 +85,7 @@ fn read_names(edit line: Words, wanted: Str) -> List<Text> {
   }
 }
 
-fn parse_person(edit line: Words) -> Person {
+fn parse_person(edit line: Words) -> Statement {
   handle = read_name(edit line, "a person")
   if keywords.has(handle) {
     fail line.mistake("'{handle}' is a keyword, so it can't be a person")
@@ -90,12 +97,9 @@ fn parse_person(edit line: Words) -> Person {
     fail line.mistake("<{address}> isn't a plain ASCII mail address")
   }
 
-  var person = Person { handle, name, address }
-  if line.eat("zone") {
-    person.zone = line.word_as("an offset such as +01:00", parse_zone)
-  }
-
-  person
+  program = if line.eat("uses") { read_name(edit line, "a program") } else { default_program }
+  zone = if line.eat("zone") { line.word_as("an offset such as +01:00", parse_zone) } else { 0 }
+  :person(Person { handle, name, address, zone }, program)
 }
 
 fn in_angle_brackets(word: Str) -> Text? { try (try word.strip_prefix("<")).strip_suffix(">") }

@@ -7,9 +7,11 @@ fn mistake_in(script: Str) -> Text {
 
 test "a person needs only a handle" {
   expect parsed("person ann")
-    == :person(Person { handle: "ann", name: "Ann", address: "ann@example.com" })
-  expect parsed(`person zoe "Zoë Ng" <z@ng.example> zone -03:30`)
-    == :person(Person { handle: "zoe", name: "Zoë Ng", address: "z@ng.example", zone: -210 })
+    == :person(Person { handle: "ann", name: "Ann", address: "ann@example.com" }, "standard")
+  expect parsed(`person zoe "Zoë Ng" <z@ng.example> uses mutt zone -03:30`) == :person(
+    Person { handle: "zoe", name: "Zoë Ng", address: "z@ng.example", zone: -210 },
+    "mutt",
+  )
 }
 
 test "a new message" {

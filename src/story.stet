@@ -6,8 +6,9 @@ import ./habits { Habits }
 import ./message { Message }
 import ./post { Heading, Link, MessageId, PersonId, Post, Refusal }
 import ./script { Draft, Person, Source, Statement }
-import ./words { Mistake }
+import ./words { Line, Mistake }
 
+const built_in_programs: [u8] = embed "programs.mail"
 const default_start = Moment.from_seconds(1_704_704_400)  // 2024-01-08T09:00:00Z
 const time_per_message = 5m
 
@@ -15,12 +16,14 @@ const time_per_message = 5m
 const earliest = Moment.from_seconds(-2_208_902_400)
 const latest = Moment.from_seconds(253_402_214_399)
 
-// `people` is indexed by PersonId, and `messages` and `labels` by MessageId.
+// `people` and `programs_used` are indexed by PersonId, and `messages` and `labels` by MessageId.
 pub type Story {
   pub readonly people: List<Person> = [],
   pub readonly post: Post = Post.new(),
   pub readonly messages: List<Message> = [],
+  programs_used: List<Habits> = [],
   labels: List<Text> = [],
+  programs: Map<Text, Habits> = Map(),
   by_handle: Map<Text, PersonId> = Map(),
   by_label: Map<Text, MessageId> = Map(),
   handles_by_address: Map<Text, Text> = Map(),
@@ -32,13 +35,18 @@ data Problem { message: Text }
 
 pub fn play(source: [u8]) -> Story {
   var story = Story {}
+  story.programs[script.default_program] = Habits {}
+  story.run(built_in_programs)
+  story.run(source)
+  story
+}
+
+fn Story.run(edit self, source: [u8]) {
   for paragraph in words.paragraphs(source) {
-    story.apply(script.parse(paragraph)) catch Problem { message: reason } {
+    @apply(script.parse(paragraph)) catch Problem { message: reason } {
       fail Mistake { line: paragraph.head.number, message: reason }
     }
   }
-
-  story
 }
 
 pub fn Story.person(self, id: PersonId) -> read Person { @people[Int(id)] }
@@ -62,13 +70,30 @@ fn Story.apply(edit self, statement: Statement) {
       @clock = moment
     }
     :wait(duration) => @clock = @now() + duration
-    :person(person) => @add_person(person)
+    :program(name, like, settings) => @add_program(name, like, settings)
+    :person(person, program) => @add_person(person, program)
     :message(draft) => @send(draft)
     :delete(handle, labels) => for label in labels { @delete(handle, label) }
   }
 }
 
-fn Story.add_person(edit self, person: Person) {
+fn Story.add_program(edit self, name: Str, like: Str, settings: [Line]) {
+  if @programs.has(name) {
+    fail Problem { message: "there's already a program called {name}" }
+  }
+
+  var program = @find_program(like)
+  for setting in settings { program.set(setting) }
+  @programs[name] = program
+}
+
+fn Story.find_program(self, name: Str) -> Habits {
+  @programs.get(name) else fail Problem {
+    message: "there's no program called {name}, only {@programs.keys().join(", ")}",
+  }
+}
+
+fn Story.add_person(edit self, person: Person, program: Str) {
   if @by_handle.has(person.handle) {
     fail Problem { message: "there's already a person called {person.handle}" }
   }
@@ -78,6 +103,7 @@ fn Story.add_person(edit self, person: Person) {
     fail Problem { message: "{other} already has the address <{person.address}>" }
   }
 
+  @programs_used.push(@find_program(program))
   @handles_by_address[address] = person.handle
   @by_handle[person.handle] = PersonId(@people.size)
   @people.push(person)
@@ -160,7 +186,7 @@ fn Story.send(edit self, draft: Draft) {
     link,
   }
 
-  @messages.push(compose.compose(window, Habits {}, @messages))
+  @messages.push(compose.compose(window, @programs_used[Int(heading.sender)], @messages))
   @labels.push(label)
   @by_label[label] = id
   @clock = sent_at + time_per_message

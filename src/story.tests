@@ -67,3 +67,47 @@ test "names are declared once, before they're used" {
   expect mistake_after_opening("start 2030-01-01T00:00:00Z")
     == "6: 'start' can come only once, before any message or wait"
 }
+
+test "each person's program shapes what they send" {
+  story = play("""
+    program terse like outlook-german
+      quote nothing
+    person ann uses the-bat
+    person bob uses terse
+    person cat uses old-phone
+    a: ann sends "Lunch on Friday at noon" to bob, cat
+    b: bob replies all to a
+      Ja.
+    c: ann replies all to b
+    cat replies to c subject "Something else altogether, and longer"
+    """)
+  expect story.messages[1..].map(sent => sent.subject) == [
+    "AW: Lunch on Friday at noon",
+    "Re[2]: Lunch on Friday at noon",
+    "Something else altogether, and",
+  ]
+  expect story.messages.map(sent => sent.reply_headers.references.size) == [0, 1, 2, 0]
+  expect story.messages[1].lines == ["Ja."] and story.messages[1].mailer == "Microsoft Outlook"
+}
+
+test "an inline forward passes on an attachment, and a reply doesn't" {
+  story = play(
+    opening + """
+      person eve uses mutt
+      b: bob forwards a to eve
+      c: eve forwards b to cat
+      cat forwards c to dan
+      cat replies to c
+      """
+  )
+  expect story.messages.map(sent => sent.attachment)
+    == [none, none, MessageId(1), MessageId(1), none]
+}
+
+test "programs are declared once, before they're used" {
+  expect mistake_after_opening("program mutt") == "6: there's already a program called mutt"
+  expect mistake_after_opening(each("person eve uses pine", "program x like pine"))
+    .starts_with("6: there's no program called pine, only standard, thunderbird, ")
+  expect mistake_after_opening("program x\n  quote above\n  in-reply-to maybe")
+    == "8: expected 'yes' or 'no', but found 'maybe'"
+}
