@@ -1,4 +1,5 @@
 // Does what a person's mail program does when they press Send.
+import ./filler
 import ./habits { Habits }
 import ./message { Message }
 import ./post { Link }
@@ -20,6 +21,12 @@ pub data Window {
 
 // `earlier` is every message so far, indexed by MessageId.
 pub fn compose(window: Window, program: Habits, earlier: [Message]) -> Message {
+  typed = if window.text.is_empty() {
+    filler.text(window.sent_at, window.sender, window.to, window.link?.relation)
+  } else {
+    window.text
+  }
+
   var composed = Message {
     id: "",
     sent_at: window.sent_at,
@@ -28,7 +35,7 @@ pub fn compose(window: Window, program: Habits, earlier: [Message]) -> Message {
     cc: window.cc,
     subject: "",
     mailer: program.mailer,
-    lines: quoting.signed(window.text, program),
+    lines: quoting.signed(typed, program),
   }
 
   var parent_id = ""
@@ -39,8 +46,7 @@ pub fn compose(window: Window, program: Habits, earlier: [Message]) -> Message {
   }
 
   composed.subject = subjects.shortened(window.subject else composed.subject, program)
-  composed.id =
-    message.new_id(window.sent_at, window.sender, [parent_id, composed.subject] + window.text)
+  composed.id = message.new_id(window.sent_at, window.sender, [parent_id, composed.subject] + typed)
   composed
 }
 
