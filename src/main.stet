@@ -7,6 +7,7 @@ import io
 import system
 import ./mailboxes
 import ./story { Story }
+import ./trees
 
 // Expands a script of who replied to whom into test mailboxes, in the new folder OUT.
 data Options { script: cli.FileOrDash, out: cli.File }
@@ -26,7 +27,10 @@ fn save(played: Story, out: Path) {
     allow_empty_target: true,
   }
 
-  file_trees.save_tree_with(out, options, tree => mailboxes.add_all(edit tree, played))
+  file_trees.save_tree_with(out, options, tree => {
+    mailboxes.add_all(edit tree, played)
+    tree.add_file("conversations.txt", fill: add => add(trees.outline(played)))
+  })
 }
 
 fn report_error(exit_code: u8, message: Str) -> u8 {

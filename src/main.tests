@@ -34,6 +34,14 @@ test "each person gets an inbox and a folder of sent mail" with scenarios {
   })
 }
 
+test "the true trees are beside the mailboxes" with scenarios {
+  with_tool(() => {
+    expect run_command("lunch out") == CommandResult {}
+    expect read_file("out/conversations.txt")
+      == "plan: ann sends \"Lunch\"\n  #2: bob replies \"Re: Lunch\"\n"
+  })
+}
+
 test "a script with a mistake writes nothing" with scenarios {
   with_tool(() => {
     expect run_command("- out", input: lunch + "\nbob replies to plan")
