@@ -97,6 +97,13 @@ fn Envelope.refusal_to_use(self, person: PersonId) -> Refusal? {
   if @deleted_by.has(person) { :deleted } else { none }
 }
 
+// Whether a message is in either of a person's folders.
+pub fn Post.holds(self, owner: PersonId, message: MessageId) -> Bool {
+  claim result == (Int(message) < @envelopes.size and is_held(@envelopes[Int(message)], owner))
+
+  @envelopes.get(Int(message)) is some(envelope) and envelope.refusal_to_use(owner) is none
+}
+
 fn Envelope.refusal_to_answer(self, person: PersonId, relation: Relation) -> Refusal? {
   match relation {
     :reply if not @was_received_by(person) => :not_received
