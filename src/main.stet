@@ -8,6 +8,7 @@ import system
 import ./mailboxes
 import ./story { Story }
 import ./trees
+import ./truth
 
 // Expands a script of who replied to whom into test mailboxes, in the new folder OUT.
 data Options { script: cli.FileOrDash, out: cli.File }
@@ -30,6 +31,9 @@ fn save(played: Story, out: Path) {
   file_trees.save_tree_with(out, options, tree => {
     mailboxes.add_all(edit tree, played)
     tree.add_file("conversations.txt", fill: add => add(trees.outline(played)))
+    answers = truth.of(played)
+    tree.add_file("links.txt", fill: add => add(answers.links_note()))
+    tree.add_file("truth.json", fill: add => add(answers.json_text()))
   })
 }
 

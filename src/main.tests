@@ -34,11 +34,15 @@ test "each person gets an inbox and a folder of sent mail" with scenarios {
   })
 }
 
-test "the true trees are beside the mailboxes" with scenarios {
+test "the answers are beside the mailboxes" with scenarios {
   with_tool(() => {
     expect run_command("lunch out") == CommandResult {}
     expect read_file("out/conversations.txt")
       == "plan: ann sends \"Lunch\"\n  #2: bob replies \"Re: Lunch\"\n"
+    expect (read_file("out/links.txt") else "").contains(
+      "#2 -> plan  lost: plan isn't in this mailbox"
+    )
+    expect (read_file("out/truth.json") else "").contains(`"verdict": "parent_missing"`)
   })
 }
 

@@ -1,0 +1,50 @@
+const script = """
+  person ann
+  person bob uses old-phone
+  person cat
+  person idle
+  a: ann sends "Lunch" to bob, cat
+  b: cat replies to a
+  c: ann replies to b cc bob
+  late: bob replies to c
+  ann deletes b
+  """
+
+test "the note explains each link in each mailbox" {
+  expect of(story.play(script)).links_note() == """
+    ann: 0 of 2 links recoverable
+      c -> b     lost: b isn't in this mailbox, but the headers lead back to a
+      late -> c  lost: the headers don't name c
+      threads by headers: (a c) (late)
+
+    bob: 0 of 2 links recoverable
+      c -> b     lost: b isn't in this mailbox, but the headers lead back to a
+      late -> c  lost: the headers don't name c
+      threads by headers: (a c) (late)
+
+    cat: 2 of 2 links recoverable
+      b -> a  recoverable
+      c -> b  recoverable
+      threads by headers: (a b c)
+
+    idle: 0 of 0 links recoverable
+
+    """
+}
+
+test "the JSON has the same answers" {
+  played = story.play(script)
+  written = json.parse(of(played).json_text())
+  messages = written.at("conversations").item(0).at("messages")
+  expect messages.item(0).json().contains(`"parent":null,"relation":null`)
+  expect json.encode(messages.item(1).decode<Entry>())
+    == `{"label":"b","message_id":"<`
+      + played.messages[1].id
+      + `>","sender":"cat",`
+      + `"date":"2024-01-08T09:05:00Z","subject":"Re: Lunch","parent":"a","relation":"reply"}`
+  expect json.encode(written.root().decode<Truth>().mailboxes[0])
+    == `{"person":"ann","address":"ann@example.com","inbox":["late"],"sent":["a","c"],"links":[`
+      + `{"message":"c","parent":"b","verdict":"parent_missing","nearest_ancestor":"a"},`
+      + `{"message":"late","parent":"c","verdict":"headers_dropped","nearest_ancestor":null}],`
+      + `"header_threads":[["a","c"],["late"]]}`
+}
