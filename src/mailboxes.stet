@@ -7,25 +7,30 @@ import ./story { Story }
 
 pub const folder_name = "mailboxes"
 
-pub fn add_all(edit tree: TreeWriter, played: Story) {
+pub type Format = mbox | maildir
+
+pub fn add_all(edit tree: TreeWriter, played: Story, format: Format) {
   tree.add_folder(folder_name)
   for at, person in played.people {
     home = "{folder_name}/{person.handle}"
     tree.add_folder(home)
     for folder in Folder.all {
-      add_mbox(
-        edit tree,
-        "{home}/{mbox_name(folder)}",
-        played,
-        played.post.holdings(PersonId(at), folder),
-      )
+      path = home + path_suffix(format, folder)
+      holdings = played.post.holdings(PersonId(at), folder)
+      match format {
+        :mbox => add_mbox(edit tree, path, played, holdings)
+        :maildir => add_maildir(edit tree, path, played, holdings)
+      }
     }
   }
 }
 
-table mbox_name(folder: Folder) -> Str {
-  :inbox => "Inbox.mbox"
-  :sent  => "Sent.mbox"
+// In Maildir++, the top folder is itself the inbox.
+table path_suffix(format: Format, folder: Folder) -> Str {
+  :mbox    | :inbox => "/Inbox.mbox"
+  :mbox    | :sent  => "/Sent.mbox"
+  :maildir | :inbox => ""
+  :maildir | :sent  => "/.Sent"
 }
 
 fn copy_text(played: Story, held: Holding) -> Text {
@@ -48,4 +53,13 @@ fn add_mbox(edit tree: TreeWriter, path: Str, played: Story, holdings: [Holding]
       add(written)
     },
   )
+}
+
+fn add_maildir(edit tree: TreeWriter, path: Str, played: Story, holdings: [Holding]) {
+  for name in ["cur", "new", "tmp"] { tree.add_folder("{path}/{name}") }
+  for held in holdings {
+    // ":2," begins the list of flags, which is empty.
+    name = "{played.message(held.message).unique_name()}:2,"
+    tree.add_file("{path}/cur/{name}", fill: add => add(copy_text(played, held)))
+  }
 }

@@ -34,6 +34,18 @@ test "each person gets an inbox and a folder of sent mail" with scenarios {
   })
 }
 
+test "a Maildir has the same copies, one in each file" with scenarios {
+  with_tool(() => {
+    expect run_command("lunch out") == CommandResult {}
+    expect run_command("lunch other --format maildir") == CommandResult {}
+
+    name = "{story.play(lunch).messages[0].unique_name()}:2,"
+    expect read_file("other/mailboxes/cat/cur/{name}") == messages_in("cat/Inbox")[0]
+    expect read_file("other/mailboxes/ann/.Sent/cur/{name}") == messages_in("ann/Sent")[0]
+    expect read_file("other/mailboxes/bob/cur/{name}") is none
+  })
+}
+
 test "the answers are beside the mailboxes" with scenarios {
   with_tool(() => {
     expect run_command("lunch out") == CommandResult {}

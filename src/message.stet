@@ -36,13 +36,16 @@ pub fn new_id(sent_at: Moment, sender: Person, contents: [Text]) -> Text {
   "{digits}.{codec.hex(hash[..8])}@{domain else panic("an address was checked when it was read")}"
 }
 
+// The id without its domain. These names sort by time.
+pub fn Message.unique_name(self) -> Str { @id.cut('@').0 }
+
 // Returns one copy of a message. It lists `bcc`, which is empty unless the copy is the sender's.
 // `all` is every message, indexed by MessageId.
 pub fn copy_text(message: Message, bcc: [Person], all: [Message]) -> Text {
   var text = headers.field("Bcc", headers.address_words(bcc))
   var current: read Message = message, open_boundaries = List<Text>()
   while current.attachment is some(attached) {
-    boundary = "=_{current.id.cut('@').0}"
+    boundary = "=_{current.unique_name()}"
     text.add(head(current, all))
     text.add("Content-Type: multipart/mixed;\n boundary=\"{boundary}\"\n\n")
     text.add("--{boundary}\n{text_part(current.lines)}\n--{boundary}\n{attachment_head}")
