@@ -1,0 +1,188 @@
+// Plays generated scripts, and compares the mail that comes out with a plain model of the spec.
+import extra/mime
+import ./story
+import ./truth
+import ./words { Mistake }
+
+table Who | program: Str {
+  ann     | "gmail"
+  bob     | "old-phone"
+  cat     | "mutt"
+  dan     | "helpdesk"
+  eve     | "eudora"
+}
+
+table Verb  | text: Str {
+  send      | "sends"
+  reply     | "replies to"
+  reply_all | "replies all to"
+  follow_up | "follows up"
+  forward   | "forwards"
+  delete    | "deletes"
+}
+
+type Field = to | cc | bcc
+
+// `back` counts from the newest message. A person's last entry in `named` is the one that counts.
+data Step { who: Who, verb: Verb, back: u8, named: List<(Who, Field)> }
+
+data Mail { sender: Who, recipients: Map<Who, Field>, parent: Int?, deleted_by: List<Who> = [] }
+
+fn Mail.is_in(self, who: Who, folder: Folder) -> Bool {
+  not @deleted_by.has(who) and if folder is :sent { @sender == who } else { @recipients.has(who) }
+}
+
+fn Mail.is_held_by(self, who: Who) -> Bool { @is_in(who, :inbox) or @is_in(who, :sent) }
+
+fn Mail.in_field(self, field: Field) -> Set<Text> {
+  Set.of(
+    @recipients.keys().filter(who => @recipients[who] == field).map(who => "{who.name}@example.com")
+  )
+}
+
+// Message number n is labeled mn.
+data Model { script: Text, mails: List<Mail> = [] }
+
+// Adds each step that the spec allows to the script, and expects the others to be refused.
+fn model_of(steps: [Step]) -> Model {
+  var model = Model {
+    script: Who.all.map(who => "person {who.name} uses {who.program}\n").join(""),
+  }
+
+  model.take_step(Step {
+    who: :ann,
+    verb: :send,
+    back: 0,
+    named: [(:bob, :to), (:cat, :cc), (:dan, :bcc)],
+  })
+
+  for step in steps { model.take_step(step) }
+  model
+}
+
+fn Model.take_step(edit self, step: Step) {
+  target = max(@mails.size - 1 - Int(step.back) % 4, 0)
+  line = line_for(step, "m{@mails.size}", "m{target}")
+  recipients = @recipients_of(step, target)
+  is_allowed = match step.verb {
+    :send => true
+    :reply | :reply_all => @mails[target].is_in(step.who, :inbox)
+    :follow_up => @mails[target].is_in(step.who, :sent)
+    :forward | :delete => @mails[target].is_held_by(step.who)
+  }
+
+  if not is_allowed or (recipients.is_empty() and step.verb is not :delete) {
+    expect story.play(@script + line) fails Mistake { .. }
+    return
+  }
+
+  @script += line
+  if step.verb is :delete {
+    @mails[target].deleted_by.push(step.who)
+  } else {
+    @mails.push(Mail {
+      sender: step.who,
+      recipients,
+      parent: if step.verb is :send { none } else { target },
+    })
+  }
+}
+
+fn Model.recipients_of(self, step: Step, target: Int) -> Map<Who, Field> {
+  var recipients = Map<Who, Field>()
+  if step.verb is :reply_all | :follow_up {
+    for who, field in @mails[target].recipients {
+      if field is :bcc { continue }
+      if step.verb is :follow_up {
+        recipients[who] = field
+      } else if who != step.who {
+        recipients[who] = :cc
+      }
+    }
+  }
+
+  if step.verb is :reply | :reply_all { recipients[@mails[target].sender] = :to }
+  for (who, field) in step.named { recipients[who] = field }
+  recipients
+}
+
+fn line_for(step: Step, label: Str, target: Str) -> Text {
+  if step.verb is :delete { return "{step.who.name} deletes {target}\n" }
+  var line = "{label}: {step.who.name} {step.verb.text} "
+  line += if step.verb is :send { "\"Lunch\"" } else { target }
+  for who, field in Map.of_pairs(step.named) { line += " {field.name} {who.name}" }
+  line + "\n"
+}
+
+fn copies(played: Story, who: Who, folder: Folder) -> List<Text> {
+  played.post.holdings(PersonId(Int(who)), folder).map(held => copy_text(played, held))
+}
+
+fn addresses(head: mime.Headers, field: Field) -> Set<Text> {
+  Set.of(mime.parse_mailboxes_strict(head.get(field.name) else []).map(found => found.address))
+}
+
+fn ids(head: mime.Headers, name: Str) -> List<Text> {
+  mime.parse_message_ids(head.get(name) else [])
+}
+
+test "each folder has the model's messages, addressed as in the model" (steps: List<Step>) {
+  model = model_of(steps)
+  played = story.play(model.script)
+  for who in Who.all {
+    for folder in Folder.all {
+      expected =
+        List.filled_by(model.mails.size, at => at).filter(at => model.mails[at].is_in(who, folder))
+      found = copies(played, who, folder)
+      expect found.size == expected.size
+      for position, at in expected {
+        head = mime.Headers.parse(found[position])
+        mail = model.mails[at]
+        expect ids(head, "Message-ID") == [played.messages[at].id]
+        expect addresses(head, :to) == mail.in_field(:to)
+          and addresses(head, :cc) == mail.in_field(:cc)
+        expect addresses(head, :bcc) == if folder is :sent { mail.in_field(:bcc) } else { Set() }
+      }
+    }
+  }
+}
+
+test "a blind copy of everything changes no byte of anyone else's inbox" (steps: List<Step>) {
+  script = model_of(steps).script
+  with_spy = script.replace("m0:", "person spy\nm0:")
+    .lines()
+    .map(line => if line.starts_with("m") { "{line} bcc spy" } else { line })
+  (plain, spied_on) = (story.play(script), story.play(with_spy.join("\n")))
+  for who in Who.all {
+    expect copies(plain, who, :inbox) == copies(spied_on, who, :inbox)
+  }
+}
+
+test "the answers agree with the model and with the mail's own headers" (steps: List<Step>) {
+  model = model_of(steps)
+  played = story.play(model.script)
+  answers = truth.of(played)
+  entries = answers.conversations.flat_map(conversation => conversation.messages)
+  expect entries.size == model.mails.size
+  expect Map.of(entries, entry => (entry.label, entry.parent)) == Map.of_pairs(
+    List.filled_by(model.mails.size, at => ("m{at}", model.mails[at].parent.map(n => "m{n}")))
+  )
+
+  for who in Who.all {
+    heads = (copies(played, who, :inbox) + copies(played, who, :sent)).map(
+      text => mime.Headers.parse(text)
+    )
+    by_id = Map.of(heads, head => (ids(head, "Message-ID")[0], head))
+    var expected = List<(Text, Bool)>()
+    for at, mail in model.mails {
+      head = by_id.get(played.messages[at].id) else continue
+      parent_id = played.messages[mail.parent else continue].id
+      is_named = ids(head, "In-Reply-To").has(parent_id) or ids(head, "References").has(parent_id)
+      expected.push(("m{at}", is_named and by_id.has(parent_id)))
+    }
+
+    expect answers.mailboxes[Int(who)].links.map(
+      link => (link.message, link.verdict is :recoverable)
+    ) == expected
+  }
+}
