@@ -92,7 +92,7 @@ pub fn Truth.links_note(self) -> Text { @mailboxes.map(held => held.links_note()
 
 fn Mailbox.links_note(self) -> Text {
   recoverable = @links.count(link => link.verdict is :recoverable)
-  var note = "{@person}: {recoverable} of {@links.size.with_noun("link", "links")} recoverable\n"
+  var note = "{@person}: {recoverable.with_commas()} of {@links.size.with_noun("link", "links")} recoverable\n"
   rows: List<List<Text>> =
     @links.map(link => ["{link.message} -> {link.parent}", link.explanation()])
   for row in unicode.format_table(rows, [:left, :left]).lines() { note.add("  {row}\n") }
