@@ -12,3 +12,19 @@
 4. A link is called recoverable only when that mailbox contains the evidence.
 5. The conversation trees are what the script said, whatever the mail programs did to the headers.
 6. An ordinary mail library reads every message back as it was written.
+
+## Other rules
+- Inbox and Sent together are one mailbox, so a parent in either is evidence.
+- Only a message's own In-Reply-To and References are evidence. Subjects, quotations and the headers of an attached message aren't.
+- A forward is a child of the message that it forwards.
+- Mail to oneself is in both Inbox and Sent, and deleting it removes both copies.
+- Replying to, forwarding or deleting a message that one has deleted is a mistake in the script.
+- Naming someone who's already filled in on an answer moves them to that list. Naming someone twice on one line is a mistake.
+- A follow-up doesn't repeat the original's blind copies.
+- A message with only blind copies is addressed to `undisclosed-recipients:;`.
+- An inline forward passes on the original's attachment, and a reply doesn't.
+- A program's subject limit applies to typed subjects too.
+- Two people can't share an address, whatever its case. Addresses are ASCII, and other text may be any UTF-8 without control characters, apart from tabs.
+- A script can't redefine a built-in program, and nobody can be called `person`, `program`, `start` or `wait`.
+- Without `start`, the first message is sent at 2024-01-08T09:00:00Z. Dates run from 1900-01-02 to 9999-12-30, as a Date header allows in any zone.
+- No message is marked as read or answered. A Maildir's files have the time of the run, so take dates from the headers.

@@ -50,12 +50,31 @@ test "the answers are beside the mailboxes" with scenarios {
   with_tool(() => {
     expect run_command("lunch out") == CommandResult {}
     expect read_file("out/conversations.txt")
-      == "plan: ann sends \"Lunch\"\n  #2: bob replies \"Re: Lunch\"\n"
+      == "plan: ann sends \"Lunch\"\n  #2: bob replies to plan \"Re: Lunch\"\n"
     expect (read_file("out/links.txt") else "").contains(
       "#2 -> plan  lost: plan isn't in this mailbox"
     )
     expect (read_file("out/truth.json") else "").contains(`"verdict": "parent_missing"`)
   })
+}
+
+const example: [u8] = embed "../examples/offsite.mail"
+
+test "the example plays" with scenarios {
+  with_tool(() => {
+    expect run_command("- out", input: example) == CommandResult {}
+    expect (read_file("out/links.txt") else "").starts_with("ann: 2 of 4 links recoverable\n")
+  })
+}
+
+test "a damaged script is played or refused" (position: u16, new_byte: u8?) {
+  var damaged = copy example
+  index = Int(position) % damaged.size
+  if new_byte is some(byte) { damaged[index] = byte } else { damaged.truncate(index) }
+  _ = story.play(damaged) catch mistake {
+    expect 1 <= mistake.line <= damaged.split('\n').count()
+    return
+  }
 }
 
 test "a script with a mistake writes nothing" with scenarios {

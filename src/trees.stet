@@ -1,6 +1,9 @@
 // The true conversation trees, which follow the script and never look at a header.
-import ./post { MessageId }
+import ./post { MessageId, Relation }
 import ./story { Story }
+
+// Deeper rows line up, or a long thread's outline would be mostly spaces. Each names its parent.
+const deepest_indent = 40
 
 pub data Node { message: MessageId, depth: Int }
 
@@ -39,13 +42,18 @@ pub fn outline(played: Story) -> Text {
 
 fn row(played: Story, node: Node) -> Text {
   sent = played.message(node.message)
-  verb = match played.post.link(node.message)?.relation {
-    none => "sends"
-    some(:reply) => "replies"
-    some(:follow_up) => "follows up"
-    some(:forward) => "forwards"
+  action = if played.post.link(node.message) is some(link) {
+    "{verb(link.relation)} {played.label(link.parent)}"
+  } else {
+    "sends"
   }
 
-  indent = "  ".repeat(node.depth)
-  "{indent}{played.label(node.message)}: {sent.sender.handle} {verb} \"{sent.subject}\"\n"
+  indent = "  ".repeat(min(node.depth, deepest_indent))
+  "{indent}{played.label(node.message)}: {sent.sender.handle} {action} \"{sent.subject}\"\n"
+}
+
+table verb(relation: Relation) -> Str {
+  :reply     => "replies to"
+  :follow_up => "follows up"
+  :forward   => "forwards"
 }

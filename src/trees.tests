@@ -12,9 +12,9 @@ test "the trees keep the links that were dropped or deleted" {
     """)
   expect outline(played) == """
     a: ann sends "Lunch"
-      b: bob replies "Dinner"
-        #5: ann forwards "Fwd: Dinner"
-      #4: ann follows up "Re: Lunch"
+      b: bob replies to a "Dinner"
+        #5: ann forwards b "Fwd: Dinner"
+      #4: ann follows up a "Re: Lunch"
 
     x: bob sends "Re: Lunch"
 

@@ -1,0 +1,24 @@
+#!/bin/sh
+# Runs the built program, $PROGRAM, on a script with many people, and on one very deep thread.
+set -eu
+
+count_messages() { cat "$1"/mailboxes/*/*.mbox | grep -c '^Message-ID: '; }
+
+awk 'BEGIN {
+  for (p = 0; p < 200; p++) print "person p" p
+  for (t = 0; t < 10000; t++) {
+    print "m" t ": p" t % 200 " sends \"Topic " t "\" to p" (t + 1) % 200 " cc p" (t + 2) % 200
+    print "p" (t + 1) % 200 " replies all to m" t
+  }
+}' | "$PROGRAM" - wide
+[ "$(count_messages wide)" = 60000 ]
+[ "$(grep -c '"verdict": "recoverable"' wide/truth.json)" = 30000 ]
+
+awk 'BEGIN {
+  print "program terse\n  quote nothing\n  references ends"
+  print "person p0 uses terse\nperson p1 uses terse\nm0: p0 sends \"Deep\" to p1"
+  for (n = 1; n < 50000; n++) print "m" n ": p" n % 2 " replies to m" n - 1
+}' | "$PROGRAM" - deep
+[ "$(count_messages deep)" = 100000 ]
+[ "$(wc -c < deep/conversations.txt)" -lt 10000000 ]
+grep -qx 'p0: 49,999 of 49,999 links recoverable' deep/links.txt
