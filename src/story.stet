@@ -67,7 +67,7 @@ fn Story.apply(edit self, statement: Statement) {
         fail Problem { message: "'start' can come only once, before any message or wait" }
       }
 
-      @clock = moment
+      @clock = moment.round_down(1s)  // A Date header has no fractions of a second.
     }
     :wait(duration) => @clock = @now() + duration
     :program(name, like, settings) => @add_program(name, like, settings)
