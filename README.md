@@ -78,7 +78,7 @@ Full quoting makes a long thread large: one that's 300 replies deep takes 100 MB
 
 Proved, about the program's record of the messages:
 - A folder lists exactly the messages that its owner sent or received and didn't delete, once each. Deleting affects nobody else.
-- A received copy has no Bcc list, and nobody who gets a blind copy is in that message's To or Cc. A reply is filled in only with people that the original showed.
+- The sender's own copy has exactly the Bcc list that was sent. A received copy has none, and nobody who gets a blind copy is in that message's To or Cc. A reply is filled in only with people that the original showed.
 - A reply is accepted only from someone who received the parent and still has it. A parent is always older than its child.
 - A link is called recoverable exactly when the mailbox holds both messages and the child's reply headers name the parent. Every link in the mailbox is judged.
 - A mail program may drop reply headers, but never names a wrong parent.

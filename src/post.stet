@@ -185,6 +185,11 @@ pub fn Post.holdings(self, owner: PersonId, folder: Folder) -> List<Holding> {
       or (folder is :sent and @envelopes[Int(held.message)].heading.sender == owner)
   }
 
+  // The sender's own copy lists exactly the blind copies that were sent.
+  claim every held in result {
+    if folder is :sent { held.bcc == @envelopes[Int(held.message)].bcc }
+  }
+
   var holdings = List<Holding>()
   for at, envelope in @envelopes {
     if envelope.deleted_by.has(owner) { continue }
