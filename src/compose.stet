@@ -21,6 +21,10 @@ pub data Window {
 
 // `earlier` is every message so far, indexed by MessageId.
 pub fn compose(window: Window, program: Habits, earlier: [Message]) -> Message {
+  // No mail program changes who a message is from or to, or when it was sent.
+  claim result.sender == window.sender and result.to == window.to and result.cc == window.cc
+  claim result.sent_at == window.sent_at
+
   typed = if window.text.is_empty() {
     filler.text(window.sent_at, window.sender, window.to, window.link?.relation)
   } else {

@@ -88,6 +88,9 @@ pub fn Post.new() -> Post {
   Post {}
 }
 
+// How many messages have been sent.
+pub fn Post.size(self) -> Size { @envelopes.size }
+
 pub fn Post.heading(self, message: MessageId) -> read Heading { @envelopes[Int(message)].heading }
 
 pub fn Post.link(self, message: MessageId) -> Link? { @envelopes[Int(message)].link }

@@ -29,6 +29,26 @@ pub type Story {
   handles_by_address: Map<Text, Text> = Map(),
   clock: Moment? = none,  // When the next message is sent, once anything has set it.
 }
+  // Every recorded message has one composed message and one label.
+  claim @messages.size == @post.size() and @labels.size == @post.size()
+  claim @programs_used.size == @people.size
+  // A label stands for one message, and a handle for one person.
+  claim every at, label in @labels { @by_label.get(label) is some(id) and Int(id) == at }
+  claim every label, id in @by_label { @labels.get(Int(id)) == label }
+  claim every at, person in @people { @by_handle.get(person.handle) is some(id) and Int(id) == at }
+  claim every handle, id in @by_handle { @people.get(Int(id))?.handle == handle }
+  // A message's From, To and Cc are the recorded ones.
+  claim every at, sent in @messages { is_addressed_as(sent, @post.heading(MessageId(at)), @people) }
+
+spec fn is_addressed_as(sent: Message, heading: Heading, people: [Person]) -> Bool {
+  people.get(Int(heading.sender)) == sent.sender
+    and are_same_people(sent.to, heading.to, people)
+    and are_same_people(sent.cc, heading.cc, people)
+}
+
+spec fn are_same_people(listed: [Person], ids: [PersonId], people: [Person]) -> Bool {
+  listed.size == ids.size and every at, id in ids { people.get(Int(id)) == listed[at] }
+}
 
 // A mistake that doesn't know its line yet.
 data Problem { message: Text }
@@ -51,7 +71,11 @@ fn Story.run(edit self, source: [u8]) {
 
 pub fn Story.person(self, id: PersonId) -> read Person { @people[Int(id)] }
 
-pub fn Story.persons(self, ids: [PersonId]) -> List<Person> { ids.map(id => @person(id)) }
+pub fn Story.persons(self, ids: [PersonId]) -> List<Person> {
+  claim are_same_people(result, ids, @people)
+
+  ids.map(id => @person(id))
+}
 
 pub fn Story.message(self, id: MessageId) -> read Message { @messages[Int(id)] }
 
@@ -172,10 +196,6 @@ fn Story.send(edit self, draft: Draft) {
     none
   }
 
-  id = @post.send(heading, named.bcc, link) catch refusal {
-    fail explain(refusal, draft.sender, draft.source?.label else label)
-  }
-
   window = compose.Window {
     sent_at,
     sender: @person(heading.sender),
@@ -184,6 +204,10 @@ fn Story.send(edit self, draft: Draft) {
     subject: draft.subject,
     text: draft.text,
     link,
+  }
+
+  id = @post.send(heading, named.bcc, link) catch refusal {
+    fail explain(refusal, draft.sender, draft.source?.label else label)
   }
 
   @messages.push(compose.compose(window, @programs_used[Int(heading.sender)], @messages))
