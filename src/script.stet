@@ -6,11 +6,13 @@ import ./words { Line, Mistake, Paragraph, Words }
 
 pub type Statement =
   | start(Moment)
-  | wait(Duration)
+  | wait(Wait)
   | program(name: Text, like: Text, settings: List<Line>)
   | person(Person, program: Text)
   | message(Draft)
   | delete(person: Text, labels: List<Text>)
+
+pub type Wait = Duration where it >= 0s
 
 pub data Person {
   handle: Text,  // What the script calls them, which also names their mailbox's folder.
@@ -62,9 +64,9 @@ pub fn parse(paragraph: Paragraph) -> Statement {
   statement
 }
 
-fn parse_wait(word: Str) -> Duration? {
+fn parse_wait(word: Str) -> Wait? {
   wait = try time.parse_duration(word)
-  if wait >= 0s and wait == Duration.from_seconds(wait.seconds()) { wait } else { none }
+  if wait == Duration.from_seconds(wait.seconds()) { Wait.of(wait) } else { none }
 }
 
 // Names are in lower case, so that two people can't share a folder on a disk that ignores case.

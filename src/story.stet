@@ -39,6 +39,16 @@ pub type Story {
   claim every handle, id in @by_handle { @people.get(Int(id))?.handle == handle }
   // A message's From, To and Cc are the recorded ones.
   claim every at, sent in @messages { is_addressed_as(sent, @post.heading(MessageId(at)), @people) }
+  // A Date header can give each message's time exactly, and no two have the same one.
+  claim every sent in @messages {
+    is_on_the_second(sent.sent_at) and earliest <= sent.sent_at <= latest
+  }
+  claim every at in 1..@messages.size { @messages[at - 1].sent_at < @messages[at].sent_at }
+  claim every sent in @messages {
+    @clock is some(next) and sent.sent_at + time_per_message <= next
+  }
+
+spec fn is_on_the_second(moment: Moment) -> Bool { moment.micros() % 1_000_000 == 0 }
 
 spec fn is_addressed_as(sent: Message, heading: Heading, people: [Person]) -> Bool {
   people.get(Int(heading.sender)) == sent.sender
@@ -91,7 +101,7 @@ fn Story.apply(edit self, statement: Statement) {
         fail Problem { message: "'start' can come only once, before any message or wait" }
       }
 
-      @clock = moment.round_down(1s)  // A Date header has no fractions of a second.
+      @clock = moment
     }
     :wait(duration) => @clock = @now() + duration
     :program(name, like, settings) => @add_program(name, like, settings)
@@ -183,7 +193,7 @@ fn Story.send(edit self, draft: Draft) {
     fail Problem { message: "another message is already labeled {label}" }
   }
 
-  sent_at = @now()
+  sent_at = @now().round_down(1s)  // A Date header has no fractions of a second.
   if not earliest <= sent_at <= latest {
     fail Problem { message: "a message has to be sent between 1900-01-02 and 9999-12-30" }
   }
