@@ -95,6 +95,30 @@ pub fn Post.heading(self, message: MessageId) -> read Heading { @envelopes[Int(m
 
 pub fn Post.link(self, message: MessageId) -> Link? { @envelopes[Int(message)].link }
 
+// Other modules state their claims in these terms.
+pub spec fn Post.has_in(self, owner: PersonId, folder: Folder, message: MessageId) -> Bool {
+  @envelopes.get(Int(message)) is some(envelope) and belongs_in(envelope, owner, folder)
+}
+
+pub spec fn Post.has_blind_copy(self, person: PersonId, message: MessageId) -> Bool {
+  @envelopes.get(Int(message)) is some(envelope) and envelope.bcc.has(person)
+}
+
+// Whether one message has been added to `before`, and nothing else has changed.
+pub spec fn Post.adds_one_to(self, before: Post) -> Bool {
+  @envelopes.size == before.envelopes.size + 1
+    and every at, envelope in before.envelopes { @envelopes[at] == envelope }
+}
+
+// Whether the same messages were sent as in `before`, whoever has deleted them since.
+pub spec fn Post.has_same_history_as(self, before: Post) -> Bool {
+  @envelopes.size == before.envelopes.size and every at, envelope in before.envelopes {
+    @envelopes[at].heading == envelope.heading
+      and @envelopes[at].bcc == envelope.bcc
+      and @envelopes[at].link == envelope.link
+  }
+}
+
 fn Envelope.refusal_to_use(self, person: PersonId) -> Refusal? {
   if @heading.sender != person and not @was_received_by(person) { return :never_had }
   if @deleted_by.has(person) { :deleted } else { none }

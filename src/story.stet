@@ -1,10 +1,12 @@
 // Plays a script from top to bottom: looks up its names, keeps its clock, and has each message
 // composed and delivered.
+part story_rules
+
 import ./addressing { Named }
 import ./compose
 import ./habits { Habits }
 import ./message { Message }
-import ./post { Heading, Link, MessageId, PersonId, Post, Refusal }
+import ./post { Folder, Heading, Link, MessageId, PersonId, Post, Refusal }
 import ./script { Draft, Person, Source, Statement }
 import ./words { Line, Mistake }
 
@@ -48,18 +50,6 @@ pub type Story {
     @clock is some(next) and sent.sent_at + time_per_message <= next
   }
 
-spec fn is_on_the_second(moment: Moment) -> Bool { moment.micros() % 1_000_000 == 0 }
-
-spec fn is_addressed_as(sent: Message, heading: Heading, people: [Person]) -> Bool {
-  people.get(Int(heading.sender)) == sent.sender
-    and are_same_people(sent.to, heading.to, people)
-    and are_same_people(sent.cc, heading.cc, people)
-}
-
-spec fn are_same_people(listed: [Person], ids: [PersonId], people: [Person]) -> Bool {
-  listed.size == ids.size and every at, id in ids { people.get(Int(id)) == listed[at] }
-}
-
 // A mistake that doesn't know its line yet.
 data Problem { message: Text }
 
@@ -95,6 +85,15 @@ pub fn Story.label(self, id: MessageId) -> Str { @labels[Int(id)] }
 fn Story.now(self) -> Moment { @clock else default_start }
 
 fn Story.apply(edit self, statement: Statement) {
+  // A statement that's accepted does what it says to the mail, and nothing else.
+  claim if succeeds {
+    match statement {
+      :message(draft) => is_sending(old self, self, draft)
+      :delete(handle, labels) => is_deleting(old self, self, handle, labels)
+      :start(_) | :wait(_) | :program(_, _, _) | :person(_, _) => leaves_mail_alone(old self, self)
+    }
+  }
+
   match statement {
     :start(moment) => {
       if @clock is not none {
@@ -107,7 +106,7 @@ fn Story.apply(edit self, statement: Statement) {
     :program(name, like, settings) => @add_program(name, like, settings)
     :person(person, program) => @add_person(person, program)
     :message(draft) => @send(draft)
-    :delete(handle, labels) => for label in labels { @delete(handle, label) }
+    :delete(handle, labels) => @delete(handle, labels)
   }
 }
 
@@ -148,14 +147,37 @@ fn Story.find_person(self, handle: Str) -> PersonId {
     else fail Problem { message: "there's no 'person {handle}' above this line" }
 }
 
+fn Story.find_people(self, handles: [Text]) -> List<PersonId> {
+  claim if succeeds {
+    every at, person in @people { result.has(PersonId(at)) == handles.has(person.handle) }
+  }
+
+  var found = List<PersonId>()
+  for done, handle in handles {
+    invariant every at, person in @people {
+      found.has(PersonId(at)) == handles[..done].has(person.handle)
+    }
+
+    found.push(@find_person(handle))
+  }
+
+  found
+}
+
 fn Story.find_message(self, label: Str) -> MessageId {
   @by_label.get(label)
     else fail Problem { message: "no message above this line is labeled {label}" }
 }
 
-fn Story.delete(edit self, handle: Str, label: Str) {
-  @post.delete(@find_person(handle), @find_message(label)) catch Refusal(refusal) {
-    fail explain(refusal, handle, label)
+fn Story.delete(edit self, handle: Str, labels: [Text]) {
+  claim if succeeds { is_deleting(old self, self, handle, labels) }
+
+  for at, label in labels {
+    invariant is_deleting(old self, self, handle, labels[..at])
+
+    @post.delete(@find_person(handle), @find_message(label)) catch Refusal(refusal) {
+      fail explain(refusal, handle, label)
+    }
   }
 }
 
@@ -169,11 +191,7 @@ fn Story.find_named(self, draft: Draft) -> Named {
     seen.add(handle)
   }
 
-  Named {
-    to: draft.to.map(handle => @find_person(handle)),
-    cc: draft.cc.map(handle => @find_person(handle)),
-    bcc: draft.bcc.map(handle => @find_person(handle)),
-  }
+  Named { to: @find_people(draft.to), cc: @find_people(draft.cc), bcc: @find_people(draft.bcc) }
 }
 
 // Who the sender's program addresses a message to, before the script adds anyone.
@@ -188,6 +206,8 @@ fn Story.filled_in(self, sender: PersonId, source: Source?) -> Heading {
 }
 
 fn Story.send(edit self, draft: Draft) {
+  claim if succeeds { is_sending(old self, self, draft) }
+
   label = draft.label else "#{@messages.size + 1}"
   if @by_label.has(label) {
     fail Problem { message: "another message is already labeled {label}" }

@@ -1,0 +1,96 @@
+// What the story's claims mean. These say what a statement does in the script's own terms, which
+// are handles and labels, and none of them is ever run.
+part of story
+
+spec fn is_on_the_second(moment: Moment) -> Bool { moment.micros() % 1_000_000 == 0 }
+
+spec fn is_addressed_as(sent: Message, heading: Heading, people: [Person]) -> Bool {
+  people.get(Int(heading.sender)) == sent.sender
+    and are_same_people(sent.to, heading.to, people)
+    and are_same_people(sent.cc, heading.cc, people)
+}
+
+spec fn are_same_people(listed: [Person], ids: [PersonId], people: [Person]) -> Bool {
+  listed.size == ids.size and every at, id in ids { people.get(Int(id)) == listed[at] }
+}
+
+// Whether `after` is `before` with the one message that `draft` describes.
+spec fn is_sending(before: Story, after: Story, draft: Draft) -> Bool {
+  id = MessageId(before.post.size())
+  after.post.adds_one_to(before.post)
+    and after.people == before.people
+    and before.messages.is_prefix_of(after.messages)
+    and before.labels.is_prefix_of(after.labels)
+    and (draft.label is none or after.labels.last() == draft.label)
+    and is_link_from(after.post.link(id), draft.source, before.labels)
+    and every at, person in after.people {
+      is_delivered_as(after, id, draft, PersonId(at), person.handle)
+    }
+}
+
+spec fn is_link_from(link: Link?, source: Source?, labels: [Text]) -> Bool {
+  some(named) = source else return link is none
+  link is some(known)
+    and known.relation == named.relation
+    and labels.get(Int(known.parent)) == named.label
+}
+
+// Whether one person is addressed as `draft` says, and has the copies that they should.
+spec fn is_delivered_as(
+  after: Story,
+  id: MessageId,
+  draft: Draft,
+  person: PersonId,
+  handle: Text,
+) -> Bool {
+  heading = after.post.heading(id)
+  is_named = draft.to.has(handle) or draft.cc.has(handle) or draft.bcc.has(handle)
+  var is_in_to = draft.to.has(handle), is_in_cc = draft.cc.has(handle)
+  if not is_named and draft.source is some(source) and after.post.link(id) is some(link) {
+    original = after.post.heading(link.parent)
+    match source.relation {
+      :reply => {
+        is_in_to = person == original.sender
+        is_in_cc = source.is_to_all
+          and not is_in_to
+          and handle != draft.sender
+          and (original.to.has(person) or original.cc.has(person))
+      }
+      :follow_up => {
+        is_in_to = original.to.has(person)
+        is_in_cc = original.cc.has(person)
+      }
+      :forward => {}
+    }
+  }
+
+  heading.to.has(person) == is_in_to
+    and heading.cc.has(person) == is_in_cc
+    and after.post.has_blind_copy(person, id) == draft.bcc.has(handle)
+    and after.post.has_in(person, :inbox, id) == (is_in_to or is_in_cc or is_named)
+    and after.post.has_in(person, :sent, id) == (handle == draft.sender)
+}
+
+// Whether `after` is `before` less one person's copies of the messages with these labels.
+spec fn is_deleting(before: Story, after: Story, handle: Str, labels: [Text]) -> Bool {
+  after.post.has_same_history_as(before.post)
+    and after.people == before.people
+    and after.messages == before.messages
+    and after.labels == before.labels
+    and every owner, person in before.people {
+      every at, label in before.labels {
+        every folder: Folder {
+          after.post.has_in(PersonId(owner), folder, MessageId(at))
+            == (before.post.has_in(PersonId(owner), folder, MessageId(at))
+              and not (person.handle == handle and labels.has(label)))
+        }
+      }
+    }
+}
+
+spec fn leaves_mail_alone(before: Story, after: Story) -> Bool {
+  after.post == before.post
+    and after.messages == before.messages
+    and after.labels == before.labels
+    and before.people.is_prefix_of(after.people)
+}
