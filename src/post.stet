@@ -104,6 +104,18 @@ pub spec fn Post.has_blind_copy(self, person: PersonId, message: MessageId) -> B
   @envelopes.get(Int(message)) is some(envelope) and envelope.bcc.has(person)
 }
 
+pub spec fn Post.parent(self, message: MessageId) -> MessageId? {
+  claim if result is some(parent) { Int(parent) < Int(message) < @envelopes.size }
+
+  (try (try @envelopes.get(Int(message))).link).parent
+}
+
+pub spec fn Post.is_ancestor(self, ancestor: MessageId, message: MessageId) -> Bool {
+  decreases Int(message)
+
+  @parent(message) is some(parent) and (parent == ancestor or @is_ancestor(ancestor, parent))
+}
+
 // Whether one message has been added to `before`, and nothing else has changed.
 pub spec fn Post.adds_one_to(self, before: Post) -> Bool {
   @envelopes.size == before.envelopes.size + 1

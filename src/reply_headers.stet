@@ -10,14 +10,39 @@ pub fn ReplyHeaders.ancestors(self) -> List<MessageId> {
   if @references.is_empty() and @in_reply_to is some(parent) { [parent] } else { @references }
 }
 
+pub spec fn ReplyHeaders.names(self, message: MessageId) -> Bool {
+  @in_reply_to == message or @references.has(message)
+}
+
+// Whether these headers are true of a child of `parent`. They may leave things out, but they never
+// name a wrong parent or make up an ancestor.
+pub spec fn ReplyHeaders.follow_from(self, parent: MessageId, of_parent: ReplyHeaders) -> Bool {
+  (@in_reply_to is none or @in_reply_to == parent)
+    and (@references.is_empty() or @references.last() == parent)
+    and every named in @references { named == parent or of_parent.names(named) }
+}
+
+// Whether these headers name only messages that are older than number `limit`, and list them
+// oldest first.
+pub spec fn ReplyHeaders.are_in_order_before(self, limit: Int) -> Bool {
+  (if @in_reply_to is some(parent) { Int(parent) < limit })
+    and (every named in @references { Int(named) < limit })
+    and every later, named in @references {
+      every earlier in 0..later { Int(@references[earlier]) < Int(named) }
+    }
+}
+
 // The headers that a program writes, given those of the message that it answers or forwards.
 pub fn derived(link: Link, of_parent: ReplyHeaders, program: Habits) -> ReplyHeaders {
-  // A program may leave things out, but it never names a wrong parent or makes up an ancestor.
-  claim result.in_reply_to is none or result.in_reply_to == link.parent
-  claim result.references.is_empty() or result.references.last() == link.parent
-  claim every named in result.references {
-    named == link.parent or named == of_parent.in_reply_to or of_parent.references.has(named)
+  claim result.follow_from(link.parent, of_parent)
+  claim if of_parent.are_in_order_before(Int(link.parent)) {
+    result.are_in_order_before(Int(link.parent) + 1)
   }
+
+  // A header is left out only by a program that has that habit.
+  spec is_linked = link.relation is not :forward or program.links_forwards
+  claim (result.in_reply_to is not none) == (is_linked and program.writes_in_reply_to)
+  claim (result.references.size > 0) == (is_linked and program.references is not :nothing)
 
   if link.relation is :forward and not program.links_forwards { return ReplyHeaders {} }
   ancestors = of_parent.ancestors()

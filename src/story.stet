@@ -7,6 +7,7 @@ import ./compose
 import ./habits { Habits }
 import ./message { Message }
 import ./post { Folder, Heading, Link, MessageId, PersonId, Post, Refusal }
+import ./reply_headers { ReplyHeaders }
 import ./script { Draft, Person, Source, Statement }
 import ./words { Line, Mistake }
 
@@ -41,6 +42,11 @@ pub type Story {
   claim every handle, id in @by_handle { @people.get(Int(id))?.handle == handle }
   // A message's From, To and Cc are the recorded ones.
   claim every at, sent in @messages { is_addressed_as(sent, @post.heading(MessageId(at)), @people) }
+  // Reply headers say nothing false about where a message came from.
+  claim every at, sent in @messages {
+    sent.reply_headers.are_in_order_before(at)
+      and agree_with_link(sent.reply_headers, @post.link(MessageId(at)), @messages)
+  }
   // A Date header can give each message's time exactly, and no two have the same one.
   claim every sent in @messages {
     is_on_the_second(sent.sent_at) and earliest <= sent.sent_at <= latest

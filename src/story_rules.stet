@@ -14,6 +14,24 @@ spec fn are_same_people(listed: [Person], ids: [PersonId], people: [Person]) -> 
   listed.size == ids.size and every at, id in ids { people.get(Int(id)) == listed[at] }
 }
 
+spec fn agree_with_link(headers: ReplyHeaders, link: Link?, messages: [Message]) -> Bool {
+  some(known) = link else return headers.in_reply_to is none and headers.references.is_empty()
+  messages.get(Int(known.parent)) is some(parent)
+    and headers.follow_from(known.parent, parent.reply_headers)
+}
+
+// Every message that another's headers name is truly its ancestor.
+pub proof fn headers_name_only_ancestors(played: Story, id: MessageId, named: MessageId) {
+  require Int(id) < played.messages.size and played.messages[Int(id)].reply_headers.names(named)
+  decreases Int(id)
+
+  claim played.post.is_ancestor(named, id)
+
+  if played.post.link(id) is some(link) and named != link.parent {
+    headers_name_only_ancestors(played, link.parent, named)
+  }
+}
+
 // Whether `after` is `before` with the one message that `draft` describes.
 spec fn is_sending(before: Story, after: Story, draft: Draft) -> Bool {
   id = MessageId(before.post.size())
