@@ -1,7 +1,7 @@
 // Judges which true links can be recovered from the headers in one person's mailbox.
-import ./message { Message }
-import ./post { Link, MessageId, PersonId, Post }
+import ./post { Link, MessageId, PersonId }
 import ./reply_headers { ReplyHeaders }
+import ./story { Story }
 
 pub type Verdict =
   | recoverable      // The headers name the parent, and the mailbox holds it.
@@ -22,61 +22,98 @@ spec fn names_parent(headers: ReplyHeaders, parent: MessageId) -> Bool {
     or (headers.references.size > 0 and headers.references[headers.references.size - 1] == parent)
 }
 
+// The spec's rule for a link: it's recoverable only when this mailbox contains the evidence.
+spec fn is_judged_rightly(played: Story, owner: PersonId, found: Finding) -> Bool {
+  some(sent) = played.messages.get(Int(found.message)) else return false
+  is_named = names_parent(sent.reply_headers, found.link.parent)
+  is_here = played.post.holds(owner, found.link.parent)
+  match found.verdict {
+    :recoverable => is_named and is_here and found.nearest_ancestor is none
+    :parent_missing => is_named
+      and not is_here
+      and is_newest_held(played, owner, sent.reply_headers, found.nearest_ancestor)
+    :headers_dropped => not is_named
+      and not sent.reply_headers.names(found.link.parent)
+      and found.nearest_ancestor is none
+  }
+}
+
+// Whether `newest` is the newest message that the headers name and the mailbox holds, if any.
+spec fn is_newest_held(
+  played: Story,
+  owner: PersonId,
+  headers: ReplyHeaders,
+  newest: MessageId?,
+) -> Bool {
+  (if newest is some(id) { headers.names(id) and played.post.holds(owner, id) })
+    and every other: MessageId {
+      if headers.names(other) and played.post.holds(owner, other) {
+        newest is some(id) and Int(other) <= Int(id)
+      }
+    }
+}
+
 // Judges the link of each message that `owner` holds, apart from those that begin a conversation.
-// `messages` is indexed by MessageId.
-pub fn findings(post: Post, messages: [Message], owner: PersonId) -> List<Finding> {
-  // Each finding is about a true link of a message in this mailbox, and none is left out.
+pub fn findings(played: Story, owner: PersonId) -> List<Finding> {
+  // Each finding is about a true link of a message in this mailbox, and each of those has one.
   claim every found in result {
-    post.holds(owner, found.message) and post.link(found.message) == found.link
+    played.post.holds(owner, found.message) and played.post.link(found.message) == found.link
   }
 
-  claim every at in 0..messages.size {
-    if post.holds(owner, MessageId(at)) and post.link(MessageId(at)) is not none {
+  claim every at in 0..played.post.size() {
+    if played.post.holds(owner, MessageId(at)) and played.post.link(MessageId(at)) is not none {
       any found in result { found.message == MessageId(at) }
     }
   }
 
-  // It's called recoverable exactly when this mailbox contains the evidence.
-  claim every found in result {
-    Int(found.message) < messages.size
-      and (found.verdict is :recoverable)
-        == (post.holds(owner, found.link.parent)
-          and names_parent(messages[Int(found.message)].reply_headers, found.link.parent))
-  }
+  claim every i in 1..result.size { Int(result[i - 1].message) < Int(result[i].message) }
 
-  // Nobody is sent to look for a message that isn't there.
+  claim every found in result { is_judged_rightly(played, owner, found) }
+
+  // Nobody is sent to look for a message that isn't there, or that's no ancestor of this one.
   claim every found in result {
-    if found.nearest_ancestor is some(ancestor) { post.holds(owner, ancestor) }
+    if found.nearest_ancestor is some(ancestor) {
+      played.post.holds(owner, ancestor) and played.post.is_ancestor(ancestor, found.message)
+    }
   }
 
   var all_found = List<Finding>()
-  for at, sent in messages {
+  for at in 0..played.messages.size {
     id = MessageId(at)
-    if post.holds(owner, id) and post.link(id) is some(link) {
-      all_found.push(judge(post, owner, id, link, sent.reply_headers))
+    if played.post.holds(owner, id) and played.post.link(id) is some(link) {
+      all_found.push(judge(played, owner, id, link))
     }
   }
 
   all_found
 }
 
-fn judge(post: Post, owner: PersonId, id: MessageId, link: Link, headers: ReplyHeaders) -> Finding {
+fn judge(played: Story, owner: PersonId, id: MessageId, link: Link) -> Finding {
+  proved require Int(id) < played.post.size() and played.post.link(id) == link
+
+  claim result.message == id and result.link == link and is_judged_rightly(played, owner, result)
+  claim if result.nearest_ancestor is some(ancestor) { played.post.is_ancestor(ancestor, id) }
+
+  headers = played.message(id).reply_headers
   if headers.in_reply_to != link.parent and headers.references.last() != link.parent {
     return Finding { message: id, link, verdict: :headers_dropped }
   }
 
-  if post.holds(owner, link.parent) { return Finding { message: id, link, verdict: :recoverable } }
+  if played.post.holds(owner, link.parent) {
+    return Finding { message: id, link, verdict: :recoverable }
+  }
 
-  nearest_ancestor = headers.references.last_where(named => post.holds(owner, named))
+  nearest_ancestor = headers.references.last_where(named => played.post.holds(owner, named))
+  proof if nearest_ancestor is some(named) { story.headers_name_only_ancestors(played, id, named) }
   Finding { message: id, link, verdict: :parent_missing, nearest_ancestor }
 }
 
 // Groups a mailbox's messages as far as their headers allow. Two messages that name the same
 // missing one are in one thread. The threads, and the messages in each, are oldest first.
-pub fn header_threads(post: Post, messages: [Message], owner: PersonId) -> List<List<MessageId>> {
+pub fn header_threads(played: Story, owner: PersonId) -> List<List<MessageId>> {
   var held = List<MessageId>(), groups = Groups {}
-  for at, sent in messages {
-    if not post.holds(owner, MessageId(at)) { continue }
+  for at, sent in played.messages {
+    if not played.post.holds(owner, MessageId(at)) { continue }
     held.push(MessageId(at))
     for named in sent.reply_headers.ancestors() { groups.join(MessageId(at), named) }
   }

@@ -1,5 +1,3 @@
-import ./story
-
 const ann = PersonId(0)
 const cat = PersonId(2)
 
@@ -18,15 +16,12 @@ fn chain(program: Str) -> Text {
 
 fn verdicts(script: Str, owner: PersonId) -> List<(Verdict, MessageId?)> {
   played = story.play(script)
-  findings(played.post, played.messages, owner)
-    .map(found => (found.verdict, found.nearest_ancestor))
+  findings(played, owner).map(found => (found.verdict, found.nearest_ancestor))
 }
 
 fn threads(script: Str, owner: PersonId) -> Text {
   played = story.play(script)
-  header_threads(played.post, played.messages, owner)
-    .map(thread => thread.map(id => played.label(id)).join(""))
-    .join(" ")
+  header_threads(played, owner).map(thread => thread.map(id => played.label(id)).join("")).join(" ")
 }
 
 test "either header is enough" {

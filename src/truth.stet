@@ -67,8 +67,8 @@ fn mailbox(played: Story, owner: PersonId) -> Mailbox {
     address: played.person(owner).address,
     inbox: labels_in(played, owner, :inbox),
     sent: labels_in(played, owner, :sent),
-    links: links.findings(played.post, played.messages, owner).map(found => judged(played, found)),
-    header_threads: links.header_threads(played.post, played.messages, owner)
+    links: links.findings(played, owner).map(found => judged(played, found)),
+    header_threads: links.header_threads(played, owner)
       .map(thread => thread.map(id => copy played.label(id))),
   }
 }
