@@ -116,6 +116,15 @@ pub spec fn Post.is_ancestor(self, ancestor: MessageId, message: MessageId) -> B
   @parent(message) is some(parent) and (parent == ancestor or @is_ancestor(ancestor, parent))
 }
 
+// The message that began this one's conversation.
+pub spec fn Post.root(self, message: MessageId) -> MessageId {
+  decreases Int(message)
+
+  claim @parent(result) is none and Int(result) <= Int(message)
+
+  if @parent(message) is some(parent) { @root(parent) } else { message }
+}
+
 // Whether one message has been added to `before`, and nothing else has changed.
 pub spec fn Post.adds_one_to(self, before: Post) -> Bool {
   @envelopes.size == before.envelopes.size + 1

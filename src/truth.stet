@@ -41,7 +41,7 @@ pub JudgedLink is Json { writes_null = true }
 
 pub fn of(played: Story) -> Truth {
   Truth {
-    conversations: trees.conversations(played)
+    conversations: trees.conversations(played.post)
       .map(nodes => Conversation { messages: nodes.map(node => entry(played, node.message)) }),
     mailboxes: List.filled_by(played.people.size, at => mailbox(played, PersonId(at))),
   }
