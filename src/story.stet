@@ -24,8 +24,8 @@ pub type Story {
   pub readonly people: List<Person> = [],
   pub readonly post: Post = Post.new(),
   pub readonly messages: List<Message> = [],
+  pub readonly labels: List<Text> = [],
   programs_used: List<Habits> = [],
-  labels: List<Text> = [],
   programs: Map<Text, Habits> = Map(),
   by_handle: Map<Text, PersonId> = Map(),
   by_label: Map<Text, MessageId> = Map(),

@@ -6,7 +6,7 @@ import unicode
 import ./links { Finding, Verdict }
 import ./post { Folder, MessageId, PersonId, Relation }
 import ./story { Story }
-import ./trees
+import ./trees { Node }
 
 pub data Truth { conversations: List<Conversation>, mailboxes: List<Mailbox> }
 
@@ -39,15 +39,78 @@ pub Mailbox is Json
 pub Entry is Json { writes_null = true }
 pub JudgedLink is Json { writes_null = true }
 
+// Whether `written` has this message's label, sender, date and subject, and its true link.
+spec fn describes(written: Entry, played: Story, id: MessageId) -> Bool {
+  some(sent) = played.messages.get(Int(id)) else return false
+  written.label == played.labels[Int(id)]
+    and written.sender == sent.sender.handle
+    and written.date.moment() == sent.sent_at
+    and written.subject == sent.subject
+    and if played.post.link(id) is some(link) {
+      written.parent == played.labels[Int(link.parent)] and written.relation == link.relation
+    } else {
+      written.parent is none and written.relation is none
+    }
+}
+
+// Whether `written` lists the messages of `nodes`, in the same order.
+spec fn lists_tree(written: Conversation, played: Story, nodes: [Node]) -> Bool {
+  written.messages.size == nodes.size
+    and every at, node in nodes { describes(written.messages[at], played, node.message) }
+}
+
+// Whether `labels` are those of the messages in one of a person's folders.
+spec fn lists_folder(labels: [Text], played: Story, owner: PersonId, folder: Folder) -> Bool {
+  (every label in labels { played.labels.has(label) }) and every at, label in played.labels {
+    labels.has(label) == played.post.has_in(owner, folder, MessageId(at))
+  }
+}
+
+spec fn reports(written: JudgedLink, played: Story, found: Finding) -> Bool {
+  played.labels.get(Int(found.message)) == written.message
+    and played.labels.get(Int(found.link.parent)) == written.parent
+    and written.verdict == found.verdict
+    and if found.nearest_ancestor is some(id) {
+      written.nearest_ancestor is some(label) and played.labels.get(Int(id)) == label
+    } else {
+      written.nearest_ancestor is none
+    }
+}
+
 pub fn of(played: Story) -> Truth {
+  // The answers have the proved trees, folders and verdicts, each under the right label.
+  spec true_trees = trees.conversations(played.post)
+  claim result.conversations.size == true_trees.size
+  claim every at, nodes in true_trees { lists_tree(result.conversations[at], played, nodes) }
+
+  claim result.mailboxes.size == played.people.size
+  claim every at, held in result.mailboxes {
+    held.person == played.people[at].handle
+      and lists_folder(held.inbox, played, PersonId(at), :inbox)
+      and lists_folder(held.sent, played, PersonId(at), :sent)
+  }
+
+  claim every at, held in result.mailboxes {
+    all_found = links.findings(played, PersonId(at))
+    held.links.size == all_found.size
+      and every i, found in all_found { reports(held.links[i], played, found) }
+  }
+
   Truth {
-    conversations: trees.conversations(played.post)
-      .map(nodes => Conversation { messages: nodes.map(node => entry(played, node.message)) }),
+    conversations: trees.conversations(played.post).map(nodes => conversation(played, nodes)),
     mailboxes: List.filled_by(played.people.size, at => mailbox(played, PersonId(at))),
   }
 }
 
+fn conversation(played: Story, nodes: [Node]) -> Conversation {
+  claim lists_tree(result, played, nodes)
+
+  Conversation { messages: nodes.map(node => entry(played, node.message)) }
+}
+
 fn entry(played: Story, id: MessageId) -> Entry {
+  claim describes(result, played, id)
+
   sent = played.message(id)
   link = played.post.link(id)
   Entry {
@@ -74,10 +137,14 @@ fn mailbox(played: Story, owner: PersonId) -> Mailbox {
 }
 
 fn labels_in(played: Story, owner: PersonId, folder: Folder) -> List<Text> {
+  claim lists_folder(result, played, owner, folder)
+
   played.post.holdings(owner, folder).map(held => copy played.label(held.message))
 }
 
 fn judged(played: Story, found: Finding) -> JudgedLink {
+  claim reports(result, played, found)
+
   JudgedLink {
     message: played.label(found.message),
     parent: played.label(found.link.parent),
