@@ -160,6 +160,105 @@ test "a blind copy of everything changes no byte of anyone else's inbox" (steps:
   }
 }
 
+// Between them, these quote and forward in every way.
+table SpyProgram | text: Str {
+  quotes_below   | "gmail"
+  attaches       | "mutt"
+  summarizes     | "outlook"
+  quotes_nothing | "old-phone"
+}
+
+// What a spy does with a blind copy. An open act writes to someone else.
+table SpyAct      | verb: Str        | rest: Str       | is_open: Bool {
+  reply           | "replies to"     | ""              | true
+  reply_all       | "replies all to" | ""              | true
+  forward         | "forwards"       | "to ann cc bob" | true
+  forward_to_self | "forwards"       | "to spy"        | false
+  delete          | "deletes"        | ""              | false
+}
+
+// `back` counts from the newest message.
+data SpyMove { act: SpyAct, back: u8 }
+
+// Two versions of a script that nobody else should be able to tell apart. In `busy`, the spy gets a
+// blind copy of everything and makes every move. In `quiet`, the spy makes only the open moves, and
+// gets only the blind copies that those need.
+data SpyScripts { busy: Text, quiet: Text }
+
+// The spy makes one move after each message or deletion in `script`, until the moves run out.
+fn with_active_spy(script: Str, program: SpyProgram, moves: [SpyMove]) -> SpyScripts {
+  var busy = "person spy uses {program.text}\n", quiet = copy busy
+  var sent = 0, moves_made = 0, deleted = Set<Int>(), used_openly = Set<Int>()
+  for line in script.lines() {
+    is_message = line.starts_with("m")
+    busy += if is_message { "{line} bcc spy\n" } else { "{line}\n" }
+    quiet += "{line}\n"
+    sent += Int(is_message)
+    if sent == 0 { continue }
+
+    move = moves.get(moves_made) else continue
+    moves_made += 1
+    target = max(sent - 1 - Int(move.back) % 4, 0)
+    if deleted.has(target) { continue }
+
+    action = "spy {move.act.verb} m{target} {move.act.rest}\n"
+    if move.act is :delete {
+      busy += action
+      deleted.add(target)
+    } else {
+      busy += "{action}  Look.\n"
+      quiet += if move.act.is_open { "{action}  Look.\n" } else { "wait 5m\n" }
+      if move.act.is_open { used_openly.add(target) }
+    }
+  }
+
+  quiet_lines = quiet.lines().map(line => {
+    if used_openly.any(at => line.starts_with("m{at}:")) { "{line} bcc spy" } else { line }
+  })
+
+  SpyScripts { busy, quiet: quiet_lines.join("\n") }
+}
+
+fn inbox_of(played: Story, who: Who) -> List<Text> {
+  at = played.people.find_where(person => person.handle == who.name)
+    else panic("everyone is declared")
+  played.post.holdings(PersonId(at), :inbox).map(held => copy_text(played, held))
+}
+
+fn expect_spy_stays_hidden(scripts: SpyScripts) {
+  (busy, quiet) = (story.play(scripts.busy), story.play(scripts.quiet))
+  for who in Who.all {
+    inbox = inbox_of(busy, who)
+    expect inbox == inbox_of(quiet, who)
+
+    // The open moves are in both versions, so that comparison can't see into them. They may show
+    // who sent them, but what they quote or attach mustn't name the spy.
+    for text in inbox {
+      expect not text.trim_prefix("From: Spy <spy@example.com>\n").lower_ascii().contains("spy")
+    }
+  }
+}
+
+test "a blind copy stays hidden when its reader forwards, replies and deletes" (
+  steps: List<Step>,
+  program: SpyProgram,
+  moves: List<SpyMove>,
+) {
+  expect_spy_stays_hidden(with_active_spy(model_of(steps).script, program, moves))
+}
+
+test "a blind copy stays hidden through any two moves, in each kind of program" {
+  // Cat's program attaches, so the spy also gets a message that holds one of the blind copies.
+  script = model_of([Step { who: :cat, verb: :forward, back: 0, named: [(:eve, :to)] }]).script
+  moves = [
+    SpyMove { act: each(SpyAct.all), back: 0 },
+    SpyMove { act: each(SpyAct.all), back: each(0, 1) },
+  ]
+  scripts = with_active_spy(script, each(SpyProgram.all), moves)
+  expect scripts.busy.contains("\nspy {moves[0].act.verb} m0")
+  expect_spy_stays_hidden(scripts)
+}
+
 test "the answers agree with the model and with the mail's own headers" (steps: List<Step>) {
   model = model_of(steps)
   played = story.play(model.script)
