@@ -24,6 +24,9 @@ pub data Message {
 
 const max_line_bytes = 998
 
+// Quoted-printable never writes "=_", so no line in that encoding can be taken for a boundary.
+const boundary_start = "=_"
+
 const attachment_head =
   "Content-Type: message/rfc822\nContent-Disposition: attachment; filename=\"forwarded.eml\"\n\n"
 
@@ -45,7 +48,7 @@ pub fn copy_text(message: Message, bcc: [Person], all: [Message]) -> Text {
   var text = headers.field("Bcc", headers.address_words(bcc))
   var current: read Message = message, open_boundaries = List<Text>()
   while current.attachment is some(attached) {
-    boundary = "=_{current.unique_name()}"
+    boundary = "{boundary_start}{current.unique_name()}"
     text.add(head(current, all))
     text.add("Content-Type: multipart/mixed;\n boundary=\"{boundary}\"\n\n")
     text.add("--{boundary}\n{text_part(current.lines)}\n--{boundary}\n{attachment_head}")
@@ -90,9 +93,14 @@ fn bracketed_id(message: Message) -> Text { "<{message.id}>" }
 fn text_part(lines: [Text]) -> Text {
   text = lines.join("\n") + "\n"
   start = "Content-Type: text/plain; charset=UTF-8\nContent-Transfer-Encoding:"
-  if text.is_ascii() and lines.all(line => line.size <= max_line_bytes) {
+  if text.is_ascii() and lines.all(line => can_go_unencoded(line)) {
     "{start} 7bit\n\n{text}"
   } else {
     "{start} quoted-printable\n\n{smtp.quoted_printable(text).replace("\r\n", "\n")}"
   }
+}
+
+fn can_go_unencoded(line: Str) -> Bool {
+  looks_like_boundary = line.strip_prefix("--") is some(rest) and rest.starts_with(boundary_start)
+  line.size <= max_line_bytes and not looks_like_boundary
 }

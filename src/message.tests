@@ -72,3 +72,19 @@ test "reply headers name messages by their ids" {
   expect copy_text(Message { ..lunch(), id: "3@lee.example", reply_headers }, [], all)
     .contains("\nIn-Reply-To: <2@lee.example>\nReferences: <1@lee.example> <2@lee.example>\n")
 }
+
+test "a line that looks like a boundary doesn't end its part" {
+  line = "--=_2" + each("", "--")
+  inner = Message { ..lunch(), lines: ["Noon?", line] }
+  outer = Message {
+    ..lunch(),
+    id: "2@lee.example",
+    lines: ["See.", line],
+    attachment: MessageId(0),
+  }
+
+  (part, errors) = mime.parse(copy_text(outer, [], [inner]), mime.Limits {})
+  expect errors.is_empty() and part.body_parts("text/plain")[0].text_strict() == "See.\n{line}\n"
+  expect part.attachments().map(attached => attached.decoded_body_strict())
+    == [copy_text(inner, [], []).into_bytes()]
+}
