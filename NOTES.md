@@ -25,6 +25,7 @@
 - An inline forward passes on the original's attachment, and a reply doesn't.
 - A program's subject limit applies to typed subjects too.
 - Two people can't share an address, whatever its case. Addresses are ASCII, and other text may be any UTF-8 without control characters, apart from tabs.
+- An address with a leading, trailing or doubled dot before the @ has that part in quotes in a header.
 - A script can't redefine a built-in program, and nobody can be called `person`, `program`, `start` or `wait`.
 - Without `start`, the first message is sent at 2024-01-08T09:00:00Z. Dates run from 1900-01-02 to 9999-12-30, as a Date header allows in any zone.
 - A fraction of a second in `start` is dropped, since a Date header has none.

@@ -1,6 +1,7 @@
 // Writes header fields in ASCII, as RFC 5322 and RFC 2047 describe. A field's value is built as a
 // list of words, so that it can be folded between any two of them.
 import codec
+import smtp
 import time
 import ./script { Person }
 
@@ -43,10 +44,16 @@ pub fn address_words(people: [Person]) -> List<Text> {
   var words = List<Text>()
   for at, person in people {
     words += name_words(person.name)
-    words.push(if at + 1 < people.size { "<{person.address}>," } else { "<{person.address}>" })
+    address = header_address(person.address)
+    words.push(if at + 1 < people.size { "<{address}>," } else { "<{address}>" })
   }
 
   words
+}
+
+// An address with a stray dot, such as a..b@example.com, is valid only with quotes around "a..b".
+fn header_address(address: Str) -> Text {
+  (smtp.Address.parse(address) else panic("an address was checked when it was read")).smtp_text()
 }
 
 fn name_words(name: Str) -> List<Text> {

@@ -9,6 +9,12 @@ expect field("Subject", text_words("Café")) == "Subject: =?UTF-8?B?Q2Fmw6k=?=\n
 expect field("To", address_words([named("Ann Lee"), named(`Lee, "A"`), named("")]))
   == `To: Ann Lee <ann@example.com>, "Lee, \"A\"" <ann@example.com>,` + "\n <ann@example.com>\n"
 
+test "an address with a stray dot is quoted" {
+  local = each(".ann", "a..nn", "ann.")
+  expect address_words([Person { ..named(""), address: "{local}@example.com" }])
+    == ["<\"{local}\"@example.com>"]
+}
+
 expect date(Moment.epoch(), 0) == "Thu, 1 Jan 1970 00:00:00 +0000"
 expect date(Moment.epoch(), -210) == "Wed, 31 Dec 1969 20:30:00 -0330"
 expect date(Moment.epoch() + 72h, 60) == "Sun, 4 Jan 1970 01:00:00 +0100"
