@@ -88,3 +88,8 @@ test "a line that looks like a boundary doesn't end its part" {
   expect part.attachments().map(attached => attached.decoded_body_strict())
     == [copy_text(inner, [], []).into_bytes()]
 }
+
+test "the same words sent a second later have another id" (seconds: i32) {
+  sent_at = Moment.from_seconds(seconds)
+  expect new_id(sent_at, ann, ["Lunch"]) != new_id(sent_at + 1s, ann, ["Lunch"])
+}

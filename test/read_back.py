@@ -35,12 +35,16 @@ class Mail:
         return ({self.sender} if folder == "sent" else self.shown | self.bcc) - self.deleted_by
 
 
+def program_of(mail):
+    return PROGRAMS[int(mail.sender[1:])]
+
+
 def quoted(text):
     return '"' + text.replace('"', '\\"') + '"'
 
 
 def make_script(rng, steps):
-    lines = [
+    lines = ["start 2024-01-01T00:00:00.5Z"] + [
         f"person {who} {quoted(name)} uses {PROGRAMS[n]} zone {'+-'[n % 2]}{n:02}:30"
         for n, (who, name) in enumerate(PEOPLE.items())
     ]
@@ -102,7 +106,38 @@ def check_copy(message, mail, entry, folder):
     assert mail.text + "\n" in message.get_body().get_content()
     parts = list(message.walk())
     assert not any(part.defects for part in parts)
+    assert not any(header.defects for part in parts for header in part.values())
     assert not any(part["Bcc"] for part in parts[1:])
+
+
+def check_attachment(message, mail, by_label, entries):
+    # Only mutt attaches. Any other program's forward passes on what the original had attached.
+    while entries[mail.label]["relation"] == "forward" and program_of(mail) != "mutt":
+        mail = by_label[mail.parent]
+    is_forward = entries[mail.label]["relation"] == "forward"
+    attached = [part.get_content() for part in message.iter_attachments()]
+    assert len(attached) == is_forward
+    for inner in attached:
+        check_copy(inner, by_label[mail.parent], entries[mail.parent], "inbox")
+        check_attachment(inner, by_label[mail.parent], by_label, entries)
+
+
+def rows_from(top, mails, depth=0):
+    yield depth, top.label
+    for child in (mail for mail in mails if mail.parent == top.label):
+        yield from rows_from(child, mails, depth + 1)
+
+
+def check_trees(out, truth, mails):
+    expected = [list(rows_from(root, mails)) for root in mails if root.parent is None]
+    assert [[one["label"] for one in tree["messages"]] for tree in truth["conversations"]] == [
+        [label for _, label in rows] for rows in expected
+    ]
+    with open(f"{out}/conversations.txt", encoding="utf-8") as file:
+        outlines = file.read().split("\n\n")
+    assert [[row.split(":")[0] for row in tree.splitlines()] for tree in outlines] == [
+        ["  " * depth + label for depth, label in rows] for rows in expected
+    ]
 
 
 def named_ids(message):
@@ -145,12 +180,15 @@ def check(script, mails, form):
     assert {label: one["parent"] for label, one in entries.items()} == {
         mail.label: mail.parent for mail in mails
     }
+    assert len({one["message_id"] for one in entries.values()}) == len(mails)
+    check_trees(form, truth, mails)
     for mail in (mail for mail in mails if mail.subject is not None):
-        is_cut = PROGRAMS[int(mail.sender[1:])] == "old-phone"
+        is_cut = program_of(mail) == "old-phone"
         expected = mail.subject[:30].rstrip() if is_cut else mail.subject
         assert entries[mail.label]["subject"] == expected
     assert [answers["person"] for answers in truth["mailboxes"]] == list(PEOPLE)
 
+    by_label, attachments = {mail.label: mail for mail in mails}, 0
     for answers in truth["mailboxes"]:
         held = {}
         for folder in ["inbox", "sent"]:
@@ -159,11 +197,14 @@ def check(script, mails, form):
             copies = read_folder(form, form, answers["person"], folder)
             for message, mail in zip(copies, expected, strict=True):
                 check_copy(message, mail, entries[mail.label], folder)
+                check_attachment(message, mail, by_label, entries)
+                attachments += message.is_multipart()
                 held[mail.label] = message
         check_links(answers, held, mails, entries)
 
     verdicts = {link["verdict"] for answers in truth["mailboxes"] for link in answers["links"]}
     assert verdicts == {"recoverable", "parent_missing", "headers_dropped"}
+    assert attachments > 0
 
 
 script, mails = make_script(random.Random(1), 400)
