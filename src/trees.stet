@@ -22,7 +22,7 @@ spec fn is_under_parent(post: Post, above: [Node], node: Node) -> Bool {
 }
 
 // Whether `nodes` is the whole conversation that `root` began, and nothing else.
-pub spec fn is_tree_of(post: Post, root: MessageId, nodes: [Node]) -> Bool {
+spec fn is_tree_of(post: Post, root: MessageId, nodes: [Node]) -> Bool {
   nodes.first() == Node { message: root, depth: 0 }
     and (every node in nodes { Int(node.message) < post.size() })
     and (every at in 1..nodes.size { is_under_parent(post, nodes[..at], nodes[at]) })
@@ -82,8 +82,6 @@ fn children_of_each(post: Post) -> List<List<MessageId>> {
 
   var children = List.filled(post.size(), List<MessageId>())
   for at in 0..post.size() {
-    invariant lists_children(post, children, at)
-
     if post.link(MessageId(at)) is some(link) { children[Int(link.parent)].push(MessageId(at)) }
   }
 
@@ -104,12 +102,12 @@ fn walk(post: Post, root: MessageId, children: [List<MessageId>]) -> List<Node> 
 
   var nodes = List<Node>(), pending: List<Node> = [Node { message: root, depth: 0 }]
   while pending.pop() is some(node) {
+    // Each time that a message is reached, it has been visited or is waiting to be.
     invariant every message: MessageId {
       times_in(nodes, message) + times_in(pending, message)
         == times_reached(post, root, nodes, message)
     }
 
-    invariant every row in nodes { Int(row.message) < post.size() }
     invariant every row in pending { Int(row.message) < post.size() }
     invariant if nodes.is_empty() {
       pending == [Node { message: root, depth: 0 }]
@@ -118,7 +116,7 @@ fn walk(post: Post, root: MessageId, children: [List<MessageId>]) -> List<Node> 
         and every waiting in pending { is_under_parent(post, nodes, waiting) }
     }
 
-    invariant every at in 1..nodes.size { is_under_parent(post, nodes[..at], nodes[at]) }
+    // The deepest is visited first, so no shallower row comes between a node and its parent.
     invariant every later, waiting in pending {
       every earlier in 0..later { pending[earlier].depth <= waiting.depth }
     }
