@@ -88,12 +88,25 @@ pub fn Post.new() -> Post {
   Post {}
 }
 
-// How many messages have been sent.
-pub fn Post.size(self) -> Size { @envelopes.size }
+// Other modules call these three from both their code and their claims, so a slip here would change
+// both. That's why each has a claim of its own.
+pub fn Post.size(self) -> Size {
+  claim result == @envelopes.size
 
-pub fn Post.heading(self, message: MessageId) -> read Heading { @envelopes[Int(message)].heading }
+  @envelopes.size
+}
 
-pub fn Post.link(self, message: MessageId) -> Link? { @envelopes[Int(message)].link }
+pub fn Post.heading(self, message: MessageId) -> read Heading {
+  claim result == @envelopes[Int(message)].heading
+
+  @envelopes[Int(message)].heading
+}
+
+pub fn Post.link(self, message: MessageId) -> Link? {
+  claim result == @envelopes[Int(message)].link
+
+  @envelopes[Int(message)].link
+}
 
 // Other modules state their claims in these terms.
 pub spec fn Post.has_in(self, owner: PersonId, folder: Folder, message: MessageId) -> Bool {
