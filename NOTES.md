@@ -4,6 +4,7 @@
 - **May someone answer their own message?** The spec says that nobody replies to a message they haven't received, so `replies` refuses it. People do chase their own mail, so that has its own verb, `follows up`, and its own kind of link.
 - **May a blind-copy recipient's name show for another reason?** It may. If they reply to all, they're the sender of that reply, and if they wrote or openly received an earlier message, a quotation of it names them. Nothing shows that they got the blind copy.
 - **Is a link recoverable if the headers name a parent that the mailbox doesn't hold?** It isn't called so. It has its own verdict, `parent_missing`.
+- **Does rule 6 cover a library's own faults?** It's taken not to. A name that needs encoding and has over 39 bytes is split into several encoded words, as RFC 2047 requires. Python 3.11's `email.policy.default` reads that with a space at each split, and collapses the tabs and repeated spaces in a name. Its `email.header.decode_header` reads a split name rightly.
 
 ## Rules that must always hold
 1. I hold exactly the messages that I sent or received and didn't delete.

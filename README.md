@@ -76,11 +76,24 @@ Full quoting makes a long thread large: one that's 300 replies deep takes 100 MB
 
 ## What's proved, and what's tested
 
-Proved, about the program's record of the messages:
-- A folder lists exactly the messages that its owner sent or received and didn't delete, once each. Deleting affects nobody else.
-- The sender's own copy has exactly the Bcc list that was sent. A received copy has none, and nobody who gets a blind copy is in that message's To or Cc. A reply is filled in only with people that the original showed.
-- A reply is accepted only from someone who received the parent and still has it. A parent is always older than its child.
-- A link is called recoverable exactly when the mailbox holds both messages and the child's reply headers name the parent. Every link in the mailbox is judged.
-- A mail program may drop reply headers, but never names a wrong parent.
+The proofs begin with a statement that has been parsed. They end with the composed messages, the list of what each folder holds, and the answers that truth.json is encoded from. They don't rule out a panic or an endless loop.
 
-Only tested: reading the script and feeding it to those parts, turning that record into mail text and files, subjects and quoting, the trees, and the threads by headers. Generated scripts are compared with a plain model, including that adding a blind copy changes no byte of anyone else's inbox, and Python's mail library reads back the built program's output in both formats.
+Proved:
+- **Statements.** One that's accepted does what it says to the mail, and nothing else. A message goes to exactly the people that its line names or implies, as a child of the message that it names. A deletion takes only that person's copies. A label stands for one message, and a handle for one person.
+- **Folders.** A folder lists exactly the messages that its owner sent or received and didn't delete, once each.
+- **Blind copies.** The sender's own copy has exactly the Bcc list that was sent. A received copy has none, and nobody who gets a blind copy is in that message's To or Cc. An answer is filled in only with people that the original showed.
+- **Replies.** A reply is accepted only from someone who received the parent and still has it.
+- **Composed messages.** Each has the From, To and Cc that it was delivered by, and a time in whole seconds that's later than the one before. Its reply headers may be dropped, but they never name a wrong parent or anything that isn't an ancestor.
+- **Links.** Each link in a mailbox is judged once, with the verdict in the table above. `nearest_ancestor` is the newest message that the headers name and the mailbox holds, and it's a true ancestor.
+- **Trees.** Each message is in one tree, once, directly under its true parent.
+- **Answers.** They have those trees, folders and verdicts, under the right labels, with each message's sender, date and subject.
+
+Only tested:
+- Parsing a script, passing its statements on one by one, and that a valid script is accepted.
+- Turning messages, folders and answers into mail text and files. That includes Message-IDs, and putting each copy in the right person's file.
+- Subjects, quoting and attachments, and so that no blind copy shows in a quoted or forwarded message.
+- The threads by headers, the order of a message's children, and the order of the folders' labels in truth.json.
+
+Generated scripts are compared with a plain model. They're also played with a spy who gets a blind copy of everything, and who forwards, replies and deletes. Nobody else's inbox may differ by a byte, apart from the messages that the spy sends them, which name the spy only as their sender. Python's mail library reads back the built program's output in both formats, attachments included.
+
+Checked at run time: that a wait isn't negative, and that a link or a deletion names a message that exists.
