@@ -111,3 +111,12 @@ test "programs are declared once, before they're used" {
   expect mistake_after_opening("program x\n  quote above\n  in-reply-to maybe")
     == "8: expected 'yes' or 'no', but found 'maybe'"
 }
+
+test "a reply has another Message-ID when another program sends it" {
+  ids = ["gmail", "old-phone"].map(program => {
+    people = "person ann\nperson bob uses {program}\n"
+    copy play(people + "a: ann sends \"Lunch\" to bob\nbob replies to a").messages[1].id
+  })
+
+  expect ids[0] != ids[1]
+}
