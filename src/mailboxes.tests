@@ -288,6 +288,55 @@ test "the answers agree with the model and with the mail's own headers" (steps: 
   }
 }
 
+// Declares `who` differently in one way: by a name, a zone or any one habit.
+fn with_one_change(script: Str, who: Who) -> Text {
+  habits = [
+    `mailer "Other"`,
+    `reply-prefix "Antw:"`,
+    `forward-prefix "Doorst:"`,
+    "prefixes count",
+    "subject-limit 3",
+    "quote above",
+    "quote nothing",
+    "forward attached",
+    `signature "Bye"`,
+    "in-reply-to no",
+    "references parent",
+    "link-forwards yes",
+  ]
+
+  (person, uses) = ("person {who.name}", "uses {who.program}")
+  declarations = habits.map(habit => {
+    "program other like {who.program}\n  {habit}\n{person} uses other"
+  }) + ["{person} \"Other\" {uses}", "{person} {uses} zone +01:00"]
+
+  script.replace("{person} {uses}", each(declarations))
+}
+
+fn expect_one_message_for_each_id(scripts: [Text]) {
+  var by_id = Map<Text, Text>()
+  for script in scripts {
+    played = story.play(script)
+    for sent in played.messages {
+      received = message.copy_text(sent, [], played.messages)
+      first_seen = by_id.get_or_insert(sent.id, received)
+      expect first_seen == received
+    }
+  }
+}
+
+test "two scripts share an id only for the same message" (steps: List<Step>, others: List<Step>) {
+  expect_one_message_for_each_id([model_of(steps).script, model_of(others).script])
+}
+
+test "a change to a person changes the id of each message that it alters" (
+  steps: [Step; 6],
+  who: Who,
+) {
+  script = model_of(steps).script
+  expect_one_message_for_each_id([script, with_one_change(script, who)])
+}
+
 fn expect_same_date_in_header_and_answers(start: Str, offset: Str) {
   played = story.play("start {start}\nperson ann zone {offset}\nann sends \"Lunch\" to ann")
   header = mime.Headers.parse(copies(played, :ann, :inbox)[0]).get_text("Date") else ""
