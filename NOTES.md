@@ -30,4 +30,5 @@
 - A script can't redefine a built-in program, and nobody can be called `person`, `program`, `start` or `wait`.
 - Without `start`, the first message is sent at 2024-01-08T09:00:00Z. Dates run from 1900-01-02 to 9999-12-30, as a Date header allows in any zone.
 - A fraction of a second in `start` is dropped, since a Date header has none.
+- Two scripts give a message the same Message-ID only if its received copies are the same. Their Bcc lists may differ, since an id mustn't reveal one.
 - No message is marked as read or answered. A Maildir's files have the time of the run, so take dates from the headers.

@@ -50,7 +50,7 @@ pub fn compose(window: Window, program: Habits, earlier: [Message]) -> Message {
   }
 
   composed.subject = subjects.shortened(window.subject else composed.subject, program)
-  composed.id = message.new_id(window.sent_at, window.sender, [parent_id, composed.subject] + typed)
+  composed.id = message.new_id(composed, parent_id, earlier)
   composed
 }
 

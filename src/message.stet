@@ -31,11 +31,14 @@ const attachment_head =
   "Content-Type: message/rfc822\nContent-Disposition: attachment; filename=\"forwarded.eml\"\n\n"
 
 // The time keeps a script's ids apart, since it sends one message at a time. The hash keeps them
-// apart from other scripts' ids, so that several outputs can be loaded into one server.
-pub fn new_id(sent_at: Moment, sender: Person, contents: [Text]) -> Text {
-  digits = time.format(sent_at).cut('.').0.bytes.filter(byte => byte.is_digit()).utf8_lossy()
-  hash = sha256.sha256("{sender.address}\n{contents.join("\n")}")
-  (_, domain) = sender.address.cut_last('@')
+// apart from other scripts' ids, so that several outputs can be loaded into one server. It covers
+// all of a received copy, and so nothing about blind copies, which a reader could then guess from
+// it.
+pub fn new_id(message: Message, parent_id: Str, all: [Message]) -> Text {
+  (to_the_second, _) = time.format(message.sent_at).cut('.')
+  digits = to_the_second.bytes.filter(byte => byte.is_digit()).utf8_lossy()
+  hash = sha256.sha256(copy_text(message, [], all) + parent_id)
+  (_, domain) = message.sender.address.cut_last('@')
   "{digits}.{codec.hex(hash[..8])}@{domain else panic("an address was checked when it was read")}"
 }
 

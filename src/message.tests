@@ -47,9 +47,10 @@ test "a mail library reads back text that isn't ASCII, or has long lines" {
 }
 
 test "an id has the time, a hash of the contents and the sender's domain" {
-  id = new_id(Moment.epoch(), ann, ["Lunch"])
+  id = new_id(lunch(), "", [])
   expect id.starts_with("19700101000000.") and id.ends_with("@lee.example")
-  expect id != new_id(Moment.epoch(), ann, ["Dinner"])
+  expect id != new_id(Message { ..lunch(), subject: "Dinner" }, "", [])
+  expect id != new_id(lunch(), "0@lee.example", [])
 }
 
 test "an attached message is whole, with its own attachment and no blind copies" {
@@ -91,5 +92,6 @@ test "a line that looks like a boundary doesn't end its part" {
 
 test "the same words sent a second later have another id" (seconds: i32) {
   sent_at = Moment.from_seconds(seconds)
-  expect new_id(sent_at, ann, ["Lunch"]) != new_id(sent_at + 1s, ann, ["Lunch"])
+  expect new_id(Message { ..lunch(), sent_at }, "", [])
+    != new_id(Message { ..lunch(), sent_at: sent_at + 1s }, "", [])
 }
