@@ -24,3 +24,11 @@ expect reply("Lunch", each(Prefixing.all), "") == "Lunch"
 
 expect shortened("Re: Café at noon", Habits { subject_limit: 9 }) == "Re: Café"
 expect shortened("Re: Café at noon", Habits {}) == "Re: Café at noon"
+
+test "a program knows its own prefix, even with a bracket or without a colon" {
+  prefix = each("[Support] Re:", "回复：", "Re>")
+  expect reply("{prefix} Lunch", :replace, prefix) == "{prefix} Lunch"
+}
+
+expect reply("[Support] Re: Lunch", :count, "[Support] Re:") == "[Support] Re[2]: Lunch"
+expect reply("Report", :once, "Re") == "Re Report"
