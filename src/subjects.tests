@@ -32,3 +32,41 @@ test "a program knows its own prefix, even with a bracket or without a colon" {
 
 expect reply("[Support] Re: Lunch", :count, "[Support] Re:") == "[Support] Re[2]: Lunch"
 expect reply("Report", :once, "Re") == "Re Report"
+
+table Piece  | text: Str {
+  known      | "Re"
+  word       | "Ext"
+  chinese    | "回复"
+  digit      | "2"
+  colon      | ":"
+  wide_colon | "："
+  open       | "["
+  close      | "]"
+  arrow      | ">"
+  space      | " "
+}
+
+// The subjects of three answers in a row, the first of them to a message called "Report".
+fn chain(relation: Relation, program: Habits) -> List<Text> {
+  first = derived("Report", relation, program)
+  second = derived(first, relation, program)
+  [first, second, derived(second, relation, program)]
+}
+
+test "any prefix is added, and piles up only in a program that stacks" (pieces: List<Piece>) {
+  prefix = copy pieces.map(piece => piece.text).join("").trim()
+  if prefix.is_empty() { return }
+
+  program = Habits { reply_prefix: prefix, forward_prefix: prefix }
+  marked_once = "{prefix} Report"
+  for prefixing in [Prefixing.once, Prefixing.replace] {
+    for relation in Relation.all {
+      expect chain(relation, Habits { ..program, prefixing }) == List.filled(3, marked_once)
+    }
+  }
+
+  counts = chain(:reply, Habits { ..program, prefixing: :count })
+  stem = counts[1].trim_suffix("[2]: Report")
+  expect prefix.starts_with(stem)
+  expect counts == [marked_once, "{stem}[2]: Report", "{stem}[3]: Report"]
+}
