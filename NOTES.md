@@ -24,6 +24,7 @@
 - A follow-up doesn't repeat the original's blind copies.
 - A message with only blind copies is addressed to `undisclosed-recipients:;`.
 - An inline forward passes on the original's attachment, and a reply doesn't.
+- `replace` and `count` know the program's own prefixes and the common English, German, Nordic and French ones. `count` counts only replies, and stacks its forward prefix. A prefix of `""` leaves the subject as it was, even with `replace`.
 - A program's subject limit applies to typed subjects too.
 - Two people can't share an address, whatever its case. Addresses are ASCII, and other text may be any UTF-8 without control characters, apart from tabs.
 - An address with a leading, trailing or doubled dot before the @ has that part in quotes in a header.

@@ -32,6 +32,11 @@ test "a program knows its own prefix, even with a bracket or without a colon" {
 
 expect reply("[Support] Re: Lunch", :count, "[Support] Re:") == "[Support] Re[2]: Lunch"
 expect reply("Report", :once, "Re") == "Re Report"
+expect reply("回复： Lunch", :count, "回复：") == "回复[2]: Lunch"
+expect reply("Re: Ext: Lunch", :replace, "Re: Ext:") == "Re: Ext: Lunch"
+
+expect derived("Fwd: Lunch", :reply, Habits { prefixing: :replace, forward_prefix: "" })
+  == "Re: Lunch"
 
 table Piece  | text: Str {
   known      | "Re"
