@@ -15,6 +15,7 @@ from datetime import datetime
 PROGRAMS = """standard thunderbird gmail apple-mail iphone outlook outlook-german mutt the-bat
     eudora old-phone helpdesk""".split()
 NAMES = ["Ann Lee", "Okafor, Bob", "Jörg Müller", "山田 太郎", 'Dee "D" O\'Neil', "Dr. Eve"]
+NAMES += ["María José Fernández de la Cruz y Rodríguez", "Ann  Lee", "Ann\tLee"]
 SUBJECTS = ["Lunch", "Café 🥪 " * 12 + "?", "=?UTF-8?B?eA==?=", "a  b", "long " * 40 + "one", ""]
 TEXTS = ["Yes.", "From me\n>From you\n\n.\n--", "Schön = gut", "x" * 1500]
 PEOPLE = {f"p{n}": NAMES[n % len(NAMES)] for n in range(len(PROGRAMS))}
