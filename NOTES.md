@@ -4,7 +4,7 @@
 - **May someone answer their own message?** The spec says that nobody replies to a message they haven't received, so `replies` refuses it. People do chase their own mail, so that has its own verb, `follows up`, and its own kind of link.
 - **May a blind-copy recipient's name show for another reason?** It may. If they reply to all, they're the sender of that reply, and if they wrote or openly received an earlier message, a quotation of it names them. Nothing shows that they got the blind copy.
 - **Is a link recoverable if the headers name a parent that the mailbox doesn't hold?** It isn't called so. It has its own verdict, `parent_missing`.
-- **Does rule 6 cover a library's own faults?** It's taken not to. A name that needs encoding and has over 39 bytes is split into several encoded words, as RFC 2047 requires. Python 3.11's `email.policy.default` reads that with a space at each split, and collapses the tabs and repeated spaces in a name. Its `email.header.decode_header` reads a split name rightly.
+- **Should a long name follow RFC 2047, or suit Python?** It follows the RFC. Only the words of a name that need it are encoded, but a run of them with over 39 bytes, such as "Александр Сергеевич Пушкин", has to be split. So does a long name with a space at either end. Python 3.11's `email.policy.default` adds a space at each split, and collapses a tab or a repeated space beside such a word, so rule 6 doesn't cover those. Its `email.header.decode_header` reads them rightly. One overlong encoded word would avoid the split, but isn't valid mail.
 
 ## Rules that must always hold
 1. I hold exactly the messages that I sent or received and didn't delete.

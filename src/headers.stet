@@ -56,11 +56,26 @@ fn header_address(address: Str) -> Text {
   (smtp.Address.parse(address) else panic("an address was checked when it was read")).smtp_text()
 }
 
+// Some readers add a space between two encoded words in a name, or tidy the spaces inside one. So
+// this encodes only the words that need it, unless that would leave a space at the end of a part.
 fn name_words(name: Str) -> List<Text> {
-  if name.find_in(name_specials) is none { return text_words(name) }
-  escaped = name.replace(`\`, `\\`).replace(`"`, `\"`)
-  if needs_encoding(name) or escaped.size > max_word_bytes { return encoded_words(name) }
+  parts = split_at_spaces(name).chunks_by(word => can_be_quoted(word)).map(run => run.join(" "))
+  if parts.any(part => part.is_empty() or part != part.trim()) { return encoded_words(name) }
+  parts.flat_map(part => name_part_words(part))
+}
+
+fn name_part_words(part: Str) -> List<Text> {
+  if part.find_in(name_specials) is none and not needs_encoding(part) {
+    return split_at_spaces(part)
+  }
+
+  escaped = part.replace(`\`, `\\`).replace(`"`, `\"`)
+  if not can_be_quoted(part) or escaped.size > max_word_bytes { return encoded_words(part) }
   ["\"{escaped}\""]
+}
+
+fn can_be_quoted(text: Str) -> Bool {
+  text.bytes.all(byte => printable.has(byte) or byte == '\t') and not text.contains("=?")
 }
 
 fn split_at_spaces(text: Str) -> List<Text> { text.split(' ').map(word => copy word) }

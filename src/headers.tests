@@ -9,6 +9,8 @@ expect field("Subject", text_words("Café")) == "Subject: =?UTF-8?B?Q2Fmw6k=?=\n
 expect field("To", address_words([named("Ann Lee"), named(`Lee, "A"`), named("")]))
   == `To: Ann Lee <ann@example.com>, "Lee, \"A\"" <ann@example.com>,` + "\n <ann@example.com>\n"
 
+expect name_words("Dr. Jörg van Dam") == [`"Dr."`, "=?UTF-8?B?SsO2cmc=?=", "van", "Dam"]
+
 test "an address with a stray dot is quoted" {
   local = each(".ann", "a..nn", "ann.")
   expect address_words([Person { ..named(""), address: "{local}@example.com" }])
