@@ -19,6 +19,7 @@ test "indented lines belong to the line above, and keep their shape" {
 expect paragraphs("").is_empty()
 expect paragraphs("\n  a") fails Mistake { line: 2, .. }
 expect paragraphs("a\rBcc: b") fails Mistake { line: 1, .. }
+expect paragraphs("a\n  \u{9b}2J") fails Mistake { line: 2, .. }
 expect paragraphs(['a', '\n', 0xff]) fails Mistake { line: 2, .. }
 
 expect tokens_of(`to a,b "x \"#\" \\ \y" # comment`)
