@@ -26,3 +26,16 @@ expect tokens_of(`to a,b "x \"#\" \\ \y" # comment`)
   == [:word("to"), :word("a"), :comma, :word("b"), :quoted(`x "#" \ \y`)]
 
 expect tokens_of(`"open`) fails Mistake { line: 1, .. }
+
+// All of Unicode's control characters are below U+0100.
+test "a line is refused for any control character but a tab, and for no other character" {
+  code = each(0..0x200)
+  if code == Int('\n') { return }
+
+  text = "a{Char.of(u32(code)) else panic("this is below the surrogates")}b"
+  if code is 0..=8 | 0xb..=0x1f | 0x7f..=0x9f {
+    expect paragraphs(text) fails Mistake { line: 1, message: "this line has a control character" }
+  } else {
+    expect paragraphs(text) == [Paragraph { head: Line { number: 1, text } }]
+  }
+}
