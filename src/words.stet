@@ -35,7 +35,7 @@ pub fn paragraphs(script: [u8]) -> List<Paragraph> {
 fn read_line(number: Int, bytes: [u8]) -> Line {
   text = (bytes.strip_suffix("\r") else bytes).utf8()
     else fail Mistake { line: number, message: "this line isn't UTF-8" }
-  if text.bytes.any(byte => (byte < ' ' and byte != '\t') or byte == 0x7f) {
+  if text.chars.any(c => Int(c) is 0..=0x1f | 0x7f..=0x9f and c != '\t') {
     fail Mistake { line: number, message: "this line has a control character" }
   }
 
