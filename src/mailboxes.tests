@@ -36,10 +36,9 @@ fn Mail.is_in(self, who: Who, folder: Folder) -> Bool {
 
 fn Mail.is_held_by(self, who: Who) -> Bool { @is_in(who, :inbox) or @is_in(who, :sent) }
 
-fn Mail.in_field(self, field: Field) -> Set<Text> {
-  Set.of(
-    @recipients.keys().filter(who => @recipients[who] == field).map(who => "{who.name}@example.com")
-  )
+fn Mail.in_field(self, field: Field) -> List<Text> {
+  listed = @recipients.keys().filter(who => @recipients[who] == field)
+  listed.map(who => "{who.name}@example.com").sorted()
 }
 
 // Message number n is labeled mn.
@@ -120,8 +119,8 @@ fn copies(played: Story, who: Who, folder: Folder) -> List<Text> {
   played.post.holdings(PersonId(Int(who)), folder).map(held => copy_text(played, held))
 }
 
-fn addresses(head: mime.Headers, field: Field) -> Set<Text> {
-  Set.of(mime.parse_mailboxes_strict(head.get(field.name) else []).map(found => found.address))
+fn addresses(head: mime.Headers, field: Field) -> List<Text> {
+  mime.parse_mailboxes_strict(head.get(field.name) else []).map(found => found.address).sorted()
 }
 
 fn ids(head: mime.Headers, name: Str) -> List<Text> {
@@ -143,7 +142,7 @@ test "each folder has the model's messages, addressed as in the model" (steps: L
         expect ids(head, "Message-ID") == [played.messages[at].id]
         expect addresses(head, :to) == mail.in_field(:to)
           and addresses(head, :cc) == mail.in_field(:cc)
-        expect addresses(head, :bcc) == if folder is :sent { mail.in_field(:bcc) } else { Set() }
+        expect addresses(head, :bcc) == if folder is :sent { mail.in_field(:bcc) } else { [] }
       }
     }
   }
