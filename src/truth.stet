@@ -59,11 +59,15 @@ spec fn lists_tree(written: Conversation, played: Story, nodes: [Node]) -> Bool 
     and every at, node in nodes { describes(written.messages[at], played, node.message) }
 }
 
-// Whether `labels` are those of the messages in one of a person's folders.
+// Whether `labels` are those of the messages in one of a person's folders, once each.
 spec fn lists_folder(labels: [Text], played: Story, owner: PersonId, folder: Folder) -> Bool {
-  (every label in labels { played.labels.has(label) }) and every at, label in played.labels {
-    labels.has(label) == played.post.has_in(owner, folder, MessageId(at))
-  }
+  (every label in labels { played.labels.has(label) })
+    and (every later, label in labels {
+      every earlier in 0..later { labels[earlier] != label }
+    })
+    and every at, label in played.labels {
+      labels.has(label) == played.post.has_in(owner, folder, MessageId(at))
+    }
 }
 
 spec fn reports(written: JudgedLink, played: Story, found: Finding) -> Bool {
