@@ -258,6 +258,14 @@ test "a blind copy stays hidden through any two moves, in each kind of program" 
   expect_spy_stays_hidden(scripts)
 }
 
+test "moving someone to Bcc looks the same as dropping them, though a quotation may name them" {
+  opening = model_of([]).script.replace("uses old-phone", "uses {each(SpyProgram.all).text}")
+  moved = story.play(opening + "bob replies all to m0 bcc cat")
+  dropped = story.play(opening + "bob replies to m0")
+  expect copies(moved, :cat, :inbox).size == 2 and copies(dropped, :cat, :inbox).size == 1
+  expect copies(moved, :ann, :inbox) == copies(dropped, :ann, :inbox)
+}
+
 test "the answers agree with the model and with the mail's own headers" (steps: List<Step>) {
   model = model_of(steps)
   played = story.play(model.script)
