@@ -6,7 +6,7 @@ Expands a short script of who replied to whom into test mailboxes. Each person h
     tmp/main examples/offsite.mail tmp/offsite
     tmp/main examples/offsite.mail tmp/offsite-maildir --format maildir
 
-The first operand is the script, or `-` for standard input. The second is a folder that's new or empty, and it appears whole or not at all. The exit code is 1 for a mistake in the script, which is reported with its line, 2 for a wrong command line or a script that can't be read, and 3 if the folder can't be written.
+The first operand is the script, or `-` for standard input. The second is a folder that's new or empty, and it appears whole or not at all. An empty one is replaced, so it can't be `.` or a link. The exit code is 1 for a mistake in the script, which is reported with its line, 2 for a wrong command line or a script that can't be read, and 3 if the folder can't be written.
 
 ## Scripts
 
@@ -22,7 +22,7 @@ The first operand is the script, or `-` for standard input. The second is a fold
     cat forwards plan to bob
     ann deletes yes
 
-A statement begins at the margin, and `#` begins a comment. Indented lines below a message are its text, and a message with none gets a few made-up lines. Names and labels are in lower case, and are declared before they're used.
+A statement begins at the margin, and a `#` at the start of a word begins a comment, except in a message's text. Indented lines below a message are its text, and a message with none gets a few made-up lines. Names and labels are in lower case, and are declared before they're used.
 
 | Statement | Meaning |
 |-|-|
@@ -72,14 +72,14 @@ Any message can begin with `LABEL:`, and end with `to`, `cc` and `bcc` lists. An
 | `parent_missing` | They name the parent, but it isn't here. `nearest_ancestor` is the newest message that they name and that is here, if any |
 | `headers_dropped` | They don't name the parent |
 
-Full quoting makes a long thread large: one that's 300 replies deep takes 100 MB, and 1,000 deep takes 3 GB. With `quote nothing` and `references ends`, it grows only in step with its length.
+Full quoting makes a long thread large: one that's 300 replies deep takes 100 MB of disk, and 1,000 deep takes 3 GB, and 2 GB of memory. With `quote nothing` and `references ends`, it grows only in step with its length.
 
 ## What's proved, and what's tested
 
 The proofs begin with a statement that has been parsed. They end with the composed messages, the list of what each folder holds, and the answers that truth.json is encoded from. They don't rule out a panic or an endless loop.
 
 Proved:
-- **Statements.** One that's accepted does what it says to the mail, and nothing else. A message goes to exactly the people that its line names or implies, as a child of the message that it names. A deletion takes only that person's copies. A label stands for one message, and a handle for one person.
+- **Statements.** One that's accepted changes who holds what as it says, and leaves earlier messages as they were. A message goes to exactly the people that its line names or implies, as a child of the message that it names. A deletion takes only that person's copies. A label stands for one message, and a handle for one person.
 - **Folders.** A folder lists exactly the messages that its owner sent or received and didn't delete, once each.
 - **Blind copies.** The sender's own copy has exactly the Bcc list that was sent. A received copy has none, and nobody who gets a blind copy is in that message's To or Cc. An answer is filled in only with people that the original showed.
 - **Replies.** A reply is accepted only from someone who received the parent and still has it.
@@ -91,8 +91,10 @@ Proved:
 Only tested:
 - Parsing a script, passing its statements on one by one, and that a valid script is accepted.
 - Turning messages, folders and answers into mail text and files. That includes Message-IDs, and putting each copy in the right person's file.
-- Subjects, quoting and attachments, and so that no blind copy shows in a quoted or forwarded message.
-- The threads by headers, the order of a message's children, and the order of the folders' labels in truth.json.
+- That `start` and `wait` set the right time, and that a message follows the habits of its sender's program, including which reply headers it keeps.
+- That nobody is listed twice in To, Cc or Bcc.
+- Typed text, subjects, quoting and attachments, and so that no blind copy shows in a quoted or forwarded message.
+- The threads by headers, the order of a message's children, and in truth.json the addresses, the Message-IDs and the order of the folders' labels.
 
 Generated scripts are compared with a plain model. They're also played with a spy who gets a blind copy of everything, and who forwards, replies and deletes. Nobody else's inbox may differ by a byte, apart from the messages that the spy sends them, which name the spy only as their sender. Python's mail library reads back the built program's output in both formats, attachments included.
 
