@@ -108,7 +108,6 @@ fn walk(post: Post, root: MessageId, children: [List<MessageId>]) -> List<Node> 
         == times_reached(post, root, nodes, message)
     }
 
-    invariant every row in pending { Int(row.message) < post.size() }
     invariant if nodes.is_empty() {
       pending == [Node { message: root, depth: 0 }]
     } else {
