@@ -32,8 +32,7 @@ const attachment_head =
 
 // The time keeps a script's ids apart, since it sends one message at a time. The hash keeps them
 // apart from other scripts' ids, so that several outputs can be loaded into one server. It covers
-// all of a received copy, and so nothing about blind copies, which a reader could then guess from
-// it.
+// all of a received copy. It mustn't cover Bcc, or a reader could test a guess at who got one.
 pub fn new_id(message: Message, parent_id: Str, all: [Message]) -> Text {
   (to_the_second, _) = time.format(message.sent_at).cut('.')
   digits = to_the_second.bytes.filter(byte => byte.is_digit()).utf8_lossy()

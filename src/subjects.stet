@@ -28,8 +28,8 @@ pub fn shortened(subject: Str, program: Habits) -> Text {
 
 fn joined(prefix: Str, subject: Str) -> Text { "{prefix} {subject}".trim_end() }
 
-// What follows `start`, if the subject begins with it in any case. "Report" doesn't begin with
-// "Re".
+// What follows `start`, if the subject begins with it in upper or lower case. A match can't end
+// inside a word, so "Report" doesn't begin with "Re".
 fn after(start: Str, subject: Str) -> Str? {
   head = subject.first_bytes(start.size)
   if not unicode.equals_no_case(head, start) { return none }
