@@ -1,7 +1,13 @@
 // Records who sent each message to whom and who deleted it, and so decides what each person holds.
 // Blind copies are private to this module, which gives them out only with the sender's own copy.
+// So are the members of mailing lists, which it never gives out.
 
 pub type PersonId = distinct Int where it >= 0
+
+pub type ListId = distinct Int where it >= 0
+
+// What a name in a script stands for.
+pub type Recipient = person(PersonId) | list(ListId)
 
 // Messages are numbered from 0, in the order that they were sent.
 pub type MessageId = distinct Int where it >= 0
@@ -39,7 +45,8 @@ fn Envelope.was_received_by(self, person: PersonId) -> Bool {
   @heading.is_addressed_to(person) or @bcc.has(person)
 }
 
-pub type Post { envelopes: List<Envelope> = [] }
+// `members` has each list's current members. A list that nobody has joined has no entry.
+pub type Post { envelopes: List<Envelope> = [], members: Map<ListId, Set<PersonId>> = Map() }
   // Nobody who gets a blind copy is among the recipients that everyone sees.
   claim every envelope in @envelopes {
     every person in envelope.bcc {
@@ -83,7 +90,7 @@ spec fn may_answer(parent: Envelope, person: PersonId, relation: Relation) -> Bo
 }
 
 pub fn Post.new() -> Post {
-  claim result.envelopes.is_empty()
+  claim result.envelopes.is_empty() and result.members.is_empty()
 
   Post {}
 }
@@ -115,6 +122,10 @@ pub spec fn Post.has_in(self, owner: PersonId, folder: Folder, message: MessageI
 
 pub spec fn Post.has_blind_copy(self, person: PersonId, message: MessageId) -> Bool {
   @envelopes.get(Int(message)) is some(envelope) and envelope.bcc.has(person)
+}
+
+pub spec fn Post.is_member(self, person: PersonId, list: ListId) -> Bool {
+  @members.get(list) is some(current) and current.has(person)
 }
 
 pub spec fn Post.parent(self, message: MessageId) -> MessageId? {
@@ -151,6 +162,34 @@ pub spec fn Post.has_same_history_as(self, before: Post) -> Bool {
       and @envelopes[at].bcc == envelope.bcc
       and @envelopes[at].link == envelope.link
   }
+}
+
+// Whether the same messages were sent and deleted as in `before`.
+pub spec fn Post.has_same_mail_as(self, before: Post) -> Bool { @envelopes == before.envelopes }
+
+pub spec fn Post.has_same_members_as(self, before: Post) -> Bool {
+  every person: PersonId {
+    every list: ListId { @is_member(person, list) == before.is_member(person, list) }
+  }
+}
+
+// Makes a person join a list or leave it. Returns false if that changes nothing.
+pub fn Post.set_member(edit self, person: PersonId, list: ListId, is_joining: Bool) -> Bool {
+  claim result == ((old self).is_member(person, list) != is_joining)
+  claim @envelopes == old @envelopes
+  claim every who: PersonId {
+    every which: ListId {
+      @is_member(who, which)
+        == if who == person and which == list {
+          is_joining
+        } else {
+          (old self).is_member(who, which)
+        }
+    }
+  }
+
+  edit current = @members.get_or_insert(list, Set())
+  if is_joining { current.add(person) } else { current.swap_remove(person) }
 }
 
 fn Envelope.refusal_to_use(self, person: PersonId) -> Refusal? {

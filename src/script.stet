@@ -9,6 +9,8 @@ pub type Statement =
   | wait(Wait)
   | program(name: Text, like: Text, settings: List<Line>)
   | person(Person, program: Text)
+  | mailing_list(MailingList, members: List<Member>)
+  | membership(person: Text, list: Text, is_joining: Bool)
   | message(Draft)
   | delete(person: Text, labels: List<Text>)
 
@@ -20,6 +22,13 @@ pub data Person {
   address: Text,
   zone: time.Offset = 0,  // In minutes east of UTC.
 }
+
+pub data MailingList {
+  contact: Person,  // A header names a list just as it names a person.
+}
+
+// A name on one of a list's `members` lines.
+pub data Member { handle: Text, line: Int }
 
 // The earlier message that a draft answers or forwards.
 pub data Source { relation: Relation, label: Text, is_to_all: Bool = false }
@@ -37,7 +46,7 @@ pub data Draft {
 
 pub const default_program = "standard"
 
-const keywords = ["person", "program", "start", "wait"]
+const keywords = ["mailing-list", "person", "program", "start", "wait"]
 const name_letters = ascii_set_where(c => c is 'a'..='z' | '0'..='9' | '-' | '_')
 
 pub fn parse(paragraph: Paragraph) -> Statement {
@@ -48,6 +57,8 @@ pub fn parse(paragraph: Paragraph) -> Statement {
     :wait(line.word_as("a length of time such as 90s, 2h30m or 3d", parse_wait))
   } else if line.eat("person") {
     parse_person(edit line)
+  } else if line.eat("mailing-list") {
+    parse_mailing_list(edit line, paragraph.body)
   } else if line.eat("program") {
     name = read_name(edit line, "a program")
     like = if line.eat("like") { read_name(edit line, "a program") } else { default_program }
@@ -57,7 +68,8 @@ pub fn parse(paragraph: Paragraph) -> Statement {
   }
 
   line.expect_end()
-  if statement is not :message(_) | :program(_, _, _) and paragraph.body.first() is some(extra) {
+  takes_lines = statement is :message(_) | :program(_, _, _) | :mailing_list(_, _)
+  if not takes_lines and paragraph.body.first() is some(extra) {
     fail Mistake { line: extra.number, message: "the statement above takes no indented lines" }
   }
 
@@ -87,10 +99,11 @@ fn read_names(edit line: Words, wanted: Str) -> List<Text> {
   }
 }
 
-fn parse_person(edit line: Words) -> Statement {
-  handle = read_name(edit line, "a person")
+// Reads the handle, name and address that begin a person's or a list's declaration.
+fn read_contact(edit line: Words, wanted: Str) -> Person {
+  handle = read_name(edit line, wanted)
   if keywords.has(handle) {
-    fail line.mistake("'{handle}' is a keyword, so it can't be a person")
+    fail line.mistake("'{handle}' is a keyword, so it can't be {wanted}")
   }
 
   name = line.eat_quoted() else handle[..1].upper_ascii() + handle[1..]
@@ -99,9 +112,32 @@ fn parse_person(edit line: Words) -> Statement {
     fail line.mistake("<{address}> isn't a plain ASCII mail address")
   }
 
+  Person { handle, name, address }
+}
+
+fn parse_person(edit line: Words) -> Statement {
+  contact = read_contact(edit line, "a person")
   program = if line.eat("uses") { read_name(edit line, "a program") } else { default_program }
   zone = if line.eat("zone") { line.word_as("an offset such as +01:00", parse_zone) } else { 0 }
-  :person(Person { handle, name, address, zone }, program)
+  :person(Person { ..contact, zone }, program)
+}
+
+fn parse_mailing_list(edit head: Words, settings: [Line]) -> Statement {
+  list = MailingList { contact: read_contact(edit head, "a mailing list") }
+  head.expect_end()
+
+  var members = List<Member>()
+  for setting in settings {
+    var line = Words(setting)
+    if line.is_at_end() { continue }
+
+    line.expect_word("members")
+    members += read_names(edit line, "a person")
+      .map(handle => Member { handle, line: setting.number })
+    line.expect_end()
+  }
+
+  :mailing_list(list, members)
 }
 
 fn in_angle_brackets(word: Str) -> Text? { try (try word.strip_prefix("<")).strip_suffix(">") }
@@ -117,9 +153,9 @@ fn parse_zone(word: Str) -> time.Offset? {
 fn parse_action(edit line: Words, take text: List<Text>) -> Statement {
   label = line.eat_as(word => parse_name(try word.strip_suffix(":")))
   sender = line.word_as("a statement, such as 'person ann' or 'plan: ann sends …'", parse_name)
-  if line.eat("deletes") {
+  if parse_housekeeping(edit line, sender) is some(statement) {
     if label is not none { fail line.mistake("only a message can have a label") }
-    return :delete(sender, read_names(edit line, "a message's label"))
+    return statement
   }
 
   var draft = Draft { label, sender, text }
@@ -133,6 +169,17 @@ fn parse_action(edit line: Words, take text: List<Text>) -> Statement {
   :message(draft)
 }
 
+// Reads an action that sends nothing, if that's what comes next.
+fn parse_housekeeping(edit line: Words, person: Text) -> Statement? {
+  if line.eat("deletes") {
+    return :delete(person, read_names(edit line, "a message's label"))
+  }
+
+  is_joining = line.eat("joins")
+  if not is_joining and not line.eat("leaves") { return none }
+  :membership(person, read_name(edit line, "a mailing list"), is_joining)
+}
+
 fn parse_source(edit line: Words) -> Source {
   relation: Relation = if line.eat("replies") {
     :reply
@@ -141,7 +188,9 @@ fn parse_source(edit line: Words) -> Source {
   } else if line.eat("forwards") {
     :forward
   } else {
-    fail line.expected("'sends', 'replies', 'follows up', 'forwards' or 'deletes'")
+    fail line.expected(
+      "'sends', 'replies', 'follows up', 'forwards', 'deletes', 'joins' or 'leaves'"
+    )
   }
 
   is_to_all = relation is :reply and line.eat("all")

@@ -60,3 +60,34 @@ test "values that are out of range are refused" {
   expect parsed("person " + each("Ann", "../ann", "1st", "ann bob")) fails Mistake { .. }
   expect parsed("person ann zone " + each("+24:00", "+01:60", "0100", "+é:00")) fails Mistake { .. }
 }
+
+test "a mailing list has a person's defaults" {
+  expect parsed("mailing-list dev") == :mailing_list(
+    MailingList { contact: Person { handle: "dev", name: "Dev", address: "dev@example.com" } },
+    [],
+  )
+  expect parsed(
+    "mailing-list dev \"Developers\" <d@lists.example>\n  members ann\n  # More\n  members bob"
+  )
+    == :mailing_list(
+      MailingList {
+        contact: Person { handle: "dev", name: "Developers", address: "d@lists.example" },
+      },
+      [Member { handle: "ann", line: 2 }, Member { handle: "bob", line: 4 }],
+    )
+}
+
+expect parsed("cat joins dev") == :membership("cat", "dev", true)
+expect parsed("cat leaves dev") == :membership("cat", "dev", false)
+
+test "mistakes in a list's statements" {
+  expect mistake_in("person mailing-list")
+    == "1: 'mailing-list' is a keyword, so it can't be a person"
+  expect mistake_in("mailing-list wait") == "1: 'wait' is a keyword, so it can't be a mailing list"
+  expect mistake_in("mailing-list dev uses mutt\n  members")
+    == "1: expected the end of the line, but found 'uses'"
+  expect mistake_in("mailing-list dev\n  members ann bob")
+    == "2: expected the end of the line, but found 'bob'"
+  expect mistake_in("x: cat joins dev") == "1: only a message can have a label"
+  expect mistake_in("cat leaves dev\n  Bye") == "2: the statement above takes no indented lines"
+}

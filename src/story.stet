@@ -6,9 +6,9 @@ import ./addressing { Named }
 import ./compose
 import ./habits { Habits }
 import ./message { Message }
-import ./post { Folder, Heading, Link, MessageId, PersonId, Post, Refusal }
+import ./post { Folder, Heading, Link, ListId, MessageId, PersonId, Post, Recipient, Refusal }
 import ./reply_headers { ReplyHeaders }
-import ./script { Draft, Person, Source, Statement }
+import ./script { Draft, MailingList, Member, Person, Source, Statement }
 import ./words { Line, Mistake }
 
 const built_in_programs: [u8] = embed "programs.mail"
@@ -19,15 +19,17 @@ const time_per_message = 5m
 const earliest = Moment.from_seconds(-2_208_902_400)
 const latest = Moment.from_seconds(253_402_214_399)
 
-// `people` and `programs_used` are indexed by PersonId, and `messages` and `labels` by MessageId.
+// `people` and `programs_used` are indexed by PersonId, `lists` by ListId, and `messages` and
+// `labels` by MessageId.
 pub type Story {
   pub readonly people: List<Person> = [],
+  pub readonly lists: List<MailingList> = [],
   pub readonly post: Post = Post.new(),
   pub readonly messages: List<Message> = [],
   pub readonly labels: List<Text> = [],
   programs_used: List<Habits> = [],
   programs: Map<Text, Habits> = Map(),
-  by_handle: Map<Text, PersonId> = Map(),
+  by_handle: Map<Text, Recipient> = Map(),
   by_label: Map<Text, MessageId> = Map(),
   handles_by_address: Map<Text, Text> = Map(),
   clock: Moment? = none,  // When the next message is sent, once anything has set it.
@@ -35,11 +37,16 @@ pub type Story {
   // Every recorded message has one composed message and one label.
   claim @messages.size == @post.size() and @labels.size == @post.size()
   claim @programs_used.size == @people.size
-  // A label stands for one message, and a handle for one person.
+  // A label stands for one message, and a handle for one person or one list.
   claim every at, label in @labels { @by_label.get(label) is some(id) and Int(id) == at }
   claim every label, id in @by_label { @labels.get(Int(id)) == label }
-  claim every at, person in @people { @by_handle.get(person.handle) is some(id) and Int(id) == at }
-  claim every handle, id in @by_handle { @people.get(Int(id))?.handle == handle }
+  claim every at, person in @people {
+    @by_handle.get(person.handle) is some(:person(id)) and Int(id) == at
+  }
+  claim every at, list in @lists {
+    @by_handle.get(list.contact.handle) is some(:list(id)) and Int(id) == at
+  }
+  claim every handle, named in @by_handle { contact_in(@people, @lists, named)?.handle == handle }
   // A message's From, To and Cc are the recorded ones.
   claim every at, sent in @messages { is_addressed_as(sent, @post.heading(MessageId(at)), @people) }
   // Reply headers say nothing false about where a message came from.
@@ -96,7 +103,11 @@ fn Story.apply(edit self, statement: Statement) {
     match statement {
       :message(draft) => is_sending(old self, self, draft)
       :delete(handle, labels) => is_deleting(old self, self, handle, labels)
-      :start(_) | :wait(_) | :program(_, _, _) | :person(_, _) => leaves_mail_alone(old self, self)
+      :mailing_list(list, members) => is_declaring(old self, self, list, members)
+      :membership(person, list, is_joining) =>
+        is_changing_membership(old self, self, person, list, is_joining)
+      :start(_) | :wait(_) | :program(_, _, _) | :person(_, _) =>
+        leaves_mail_alone(old self, self) and leaves_lists_alone(old self, self)
     }
   }
 
@@ -111,6 +122,8 @@ fn Story.apply(edit self, statement: Statement) {
     :wait(duration) => @clock = @now() + duration
     :program(name, like, settings) => @add_program(name, like, settings)
     :person(person, program) => @add_person(person, program)
+    :mailing_list(list, members) => @add_list(list, members)
+    :membership(person, list, is_joining) => @set_member(person, list, is_joining)
     :message(draft) => @send(draft)
     :delete(handle, labels) => @delete(handle, labels)
   }
@@ -132,25 +145,66 @@ fn Story.find_program(self, name: Str) -> Habits {
   }
 }
 
+// Fails if a person or a list already has this handle or this address.
+fn Story.check_is_new(self, contact: Person) {
+  if @by_handle.get(contact.handle) is some(other) {
+    kind = if other is :person(_) { "person" } else { "mailing list" }
+    fail Problem { message: "there's already a {kind} called {contact.handle}" }
+  }
+
+  if @handles_by_address.get(contact.address.lower_ascii()) is some(other) {
+    fail Problem { message: "{other} already has the address <{contact.address}>" }
+  }
+}
+
 fn Story.add_person(edit self, person: Person, program: Str) {
-  if @by_handle.has(person.handle) {
-    fail Problem { message: "there's already a person called {person.handle}" }
-  }
-
-  address = person.address.lower_ascii()
-  if @handles_by_address.get(address) is some(other) {
-    fail Problem { message: "{other} already has the address <{person.address}>" }
-  }
-
+  @check_is_new(person)
   @programs_used.push(@find_program(program))
-  @handles_by_address[address] = person.handle
-  @by_handle[person.handle] = PersonId(@people.size)
+  @handles_by_address[person.address.lower_ascii()] = person.handle
+  @by_handle[person.handle] = :person(PersonId(@people.size))
   @people.push(person)
 }
 
-fn Story.find_person(self, handle: Str) -> PersonId {
+fn Story.add_list(edit self, list: MailingList, members: [Member]) {
+  claim if succeeds { is_declaring(old self, self, list, members) }
+
+  @check_is_new(list.contact)
+  @handles_by_address[list.contact.address.lower_ascii()] = list.contact.handle
+  @by_handle[list.contact.handle] = :list(ListId(@lists.size))
+  @lists.push(list)
+  for member in members {
+    @set_member(member.handle, list.contact.handle, true) catch Problem { message: reason } {
+      fail Mistake { line: member.line, message: reason }
+    }
+  }
+}
+
+fn Story.set_member(edit self, person: Str, list: Str, is_joining: Bool) {
+  claim if succeeds {
+    is_changing_membership(old self, self, person, list, is_joining)
+  }
+
+  if not @post.set_member(@find_person(person), @find_list(list), is_joining) {
+    state = if is_joining { "is already" } else { "isn't" }
+    fail Problem { message: "{person} {state} a member of {list}" }
+  }
+}
+
+fn Story.find_recipient(self, handle: Str) -> Recipient {
   @by_handle.get(handle)
     else fail Problem { message: "there's no 'person {handle}' above this line" }
+}
+
+fn Story.find_person(self, handle: Str) -> PersonId {
+  :person(id) = @find_recipient(handle)
+    else fail Problem { message: "{handle} is a mailing list, but this needs a person" }
+  id
+}
+
+fn Story.find_list(self, handle: Str) -> ListId {
+  some(:list(id)) = @by_handle.get(handle)
+    else fail Problem { message: "there's no 'mailing-list {handle}' above this line" }
+  id
 }
 
 fn Story.find_people(self, handles: [Text]) -> List<PersonId> {

@@ -120,3 +120,54 @@ test "a reply has another Message-ID when another program sends it" {
 
   expect ids[0] != ids[1]
 }
+
+// `rest` begins on line 8.
+fn mistake_after_list(rest: Str) -> Text {
+  mistake_after_opening("mailing-list dev\n  members bob\n{rest}")
+}
+
+test "a list shares no handle or address with a person or another list" {
+  kind = each("person", "mailing-list")
+  expect mistake_after_list("{kind} ann") == "8: there's already a person called ann"
+  expect mistake_after_list("{kind} dev") == "8: there's already a mailing list called dev"
+  expect mistake_after_list("{kind} x <ANN@example.com>")
+    == "8: ann already has the address <ANN@example.com>"
+  expect mistake_after_list("{kind} x <DEV@example.com>")
+    == "8: dev already has the address <DEV@example.com>"
+}
+
+test "only a member leaves, and only someone else joins" {
+  expect mistake_after_list("bob leaves dev\nbob joins dev\ncat joins dev") == "no mistake"
+  expect mistake_after_list(each("bob joins dev", "  members bob"))
+    == "8: bob is already a member of dev"
+  expect mistake_after_list("cat leaves dev") == "8: cat isn't a member of dev"
+  expect mistake_after_list("  members eve") == "8: there's no 'person eve' above this line"
+  expect mistake_after_list("cat joins ann") == "8: there's no 'mailing-list ann' above this line"
+}
+
+test "a list can't act, be a member or get a blind copy" {
+  line = each(
+    "dev sends \"x\" to ann",
+    "dev replies to a",
+    "dev deletes a",
+    "dev joins dev",
+    "  members dev",
+    "ann sends \"x\" to bob bcc dev",
+  )
+
+  expect mistake_after_list(line) == "8: dev is a mailing list, but this needs a person"
+}
+
+test "joining and leaving take no time" {
+  story = play("""
+    person ann
+    mailing-list dev
+    ann joins dev
+    start 2030-01-01T00:00:00Z
+    ann sends "x" to ann
+    ann leaves dev
+    ann sends "x" to ann
+    """)
+  expect story.messages.map(sent => time.format(sent.sent_at))
+    == ["2030-01-01T00:00:00.000Z", "2030-01-01T00:05:00.000Z"]
+}

@@ -4,6 +4,13 @@ part of story
 
 spec fn is_on_the_second(moment: Moment) -> Bool { moment.micros() % 1_000_000 == 0 }
 
+spec fn contact_in(people: [Person], lists: [MailingList], named: Recipient) -> Person? {
+  match named {
+    :person(id) => people.get(Int(id))
+    :list(id) => lists.get(Int(id))?.contact
+  }
+}
+
 spec fn is_addressed_as(sent: Message, heading: Heading, people: [Person]) -> Bool {
   people.get(Int(heading.sender)) == sent.sender
     and are_same_people(sent.to, heading.to, people)
@@ -36,6 +43,7 @@ pub proof fn headers_name_only_ancestors(played: Story, id: MessageId, named: Me
 spec fn is_sending(before: Story, after: Story, draft: Draft) -> Bool {
   id = MessageId(before.post.size())
   after.post.adds_one_to(before.post)
+    and leaves_lists_alone(before, after)
     and after.people == before.people
     and before.messages.is_prefix_of(after.messages)
     and before.labels.is_prefix_of(after.labels)
@@ -92,6 +100,7 @@ spec fn is_delivered_as(
 // Whether `after` is `before` less one person's copies of the messages with these labels.
 spec fn is_deleting(before: Story, after: Story, handle: Str, labels: [Text]) -> Bool {
   after.post.has_same_history_as(before.post)
+    and leaves_lists_alone(before, after)
     and after.people == before.people
     and after.messages == before.messages
     and after.labels == before.labels
@@ -106,8 +115,54 @@ spec fn is_deleting(before: Story, after: Story, handle: Str, labels: [Text]) ->
     }
 }
 
+// Whether `after` is `before` with one more list, which has just these members.
+spec fn is_declaring(before: Story, after: Story, list: MailingList, members: [Member]) -> Bool {
+  leaves_mail_alone(before, after)
+    and after.people == before.people
+    and after.lists == before.lists + [list]
+    and every who, person in before.people {
+      every which, _ in after.lists {
+        after.post.is_member(PersonId(who), ListId(which))
+          == if which == before.lists.size {
+            any member in members { member.handle == person.handle }
+          } else {
+            before.post.is_member(PersonId(who), ListId(which))
+          }
+      }
+    }
+}
+
+// Whether `after` is `before`, except that one person has joined or left one list.
+spec fn is_changing_membership(
+  before: Story,
+  after: Story,
+  handle: Str,
+  list_handle: Str,
+  is_joining: Bool,
+) -> Bool {
+  leaves_mail_alone(before, after)
+    and after.people == before.people
+    and after.lists == before.lists
+    and after.clock == before.clock
+    and every who, person in before.people {
+      every which, list in before.lists {
+        was_member = before.post.is_member(PersonId(who), ListId(which))
+        is_member = after.post.is_member(PersonId(who), ListId(which))
+        if person.handle == handle and list.contact.handle == list_handle {
+          is_member == is_joining and was_member != is_joining
+        } else {
+          is_member == was_member
+        }
+      }
+    }
+}
+
+spec fn leaves_lists_alone(before: Story, after: Story) -> Bool {
+  after.lists == before.lists and after.post.has_same_members_as(before.post)
+}
+
 spec fn leaves_mail_alone(before: Story, after: Story) -> Bool {
-  after.post == before.post
+  after.post.has_same_mail_as(before.post)
     and after.messages == before.messages
     and after.labels == before.labels
     and before.people.is_prefix_of(after.people)
