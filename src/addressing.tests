@@ -1,13 +1,26 @@
+import ./post { ListId }
+
 const ann = PersonId(0)
 const bob = PersonId(1)
 const cat = PersonId(2)
 const dan = PersonId(3)
-const from_ann = Heading { sender: ann, to: [bob, cat], cc: [ann, dan] }
+const dev = Recipient.list(ListId(0))
 
-expect for_reply(from_ann, bob, false) == Heading { sender: bob, to: [ann] }
-expect for_reply(from_ann, bob, true) == Heading { sender: bob, to: [ann], cc: [cat, dan] }
+const from_ann = Heading {
+  sender: ann,
+  to: [:person(bob), :person(cat)],
+  cc: [:person(ann), :person(dan)],
+}
+
+expect for_reply(from_ann, bob, false) == Heading { sender: bob, to: [:person(ann)] }
+
+expect for_reply(from_ann, bob, true)
+  == Heading { sender: bob, to: [:person(ann)], cc: [:person(cat), :person(dan)] }
+
+expect for_reply(Heading { sender: ann, to: [dev] }, bob, true)
+  == Heading { sender: bob, to: [:person(ann)], cc: [dev] }
 
 test "naming someone who is already filled in moves them" {
-  expect with_named(for_reply(from_ann, bob, true), Named { to: [dan], bcc: [ann] })
-    == Heading { sender: bob, to: [dan], cc: [cat] }
+  expect with_named(for_reply(from_ann, bob, true), Named { to: [:person(dan)], bcc: [ann] })
+    == Heading { sender: bob, to: [:person(dan)], cc: [:person(cat)] }
 }

@@ -1,11 +1,11 @@
 // Does what a person's mail program does when they press Send.
 import ./filler
 import ./habits { Habits }
-import ./message { Message }
-import ./post { Link }
+import ./message { ListCopy, Message }
+import ./post { Link, ListId }
 import ./quoting
 import ./reply_headers
-import ./script { Person }
+import ./script { MailingList, Person }
 import ./subjects
 
 // What the sender filled in, apart from blind copies, which play no part in composing.
@@ -14,6 +14,7 @@ pub data Window {
   sender: Person,
   to: List<Person>,
   cc: List<Person>,
+  lists: List<(ListId, MailingList)>,  // Those of `to` and `cc` that are lists, in order.
   subject: Text?,
   text: List<Text>,
   link: Link?,
@@ -50,6 +51,7 @@ pub fn compose(window: Window, program: Habits, earlier: [Message]) -> Message {
   }
 
   composed.subject = subjects.shortened(window.subject else composed.subject, program)
+  composed.list_copies = window.lists.map(((list, settings)) => ListCopy { list, settings })
   composed.id = message.new_id(composed, parent_id, earlier)
   composed
 }

@@ -15,6 +15,10 @@ const encoded_word_bytes = 39
 
 const printable = ascii_set_where(c => c is ' '..='~')
 const name_specials = ascii_set(`()<>[]:;@\,."`)
+
+const mailto_safe =
+  ascii_set_where(c => c is 'a'..='z' | 'A'..='Z' | '0'..='9' or "-._~!$'*+".has(c))
+
 const weekday_names = ["Mon", "Tue", "Wed", "Thu", "Fri", "Sat", "Sun"]
 
 // Returns a whole field, or nothing if there are no words.
@@ -49,6 +53,15 @@ pub fn address_words(people: [Person]) -> List<Text> {
   }
 
   words
+}
+
+// The fields that say which list a copy came through, as in RFC 2919 and RFC 2369.
+pub fn list_fields(list: Person) -> Text {
+  (local, some(domain)) =
+    header_address(list.address).cut_last('@') else panic("an address was checked when it was read")
+  url = "mailto:{local.percent_encode(mailto_safe)}@{domain.percent_encode(mailto_safe)}"
+  field("List-Id", name_words(list.name) + ["<{list.address.replace("@", ".")}>"])
+    + field("List-Post", ["<{url}>"])
 }
 
 // An address with a stray dot, such as a..b@example.com, is valid only with quotes around "a..b".

@@ -42,3 +42,14 @@ test "a mail library reads back any subject and name" (pieces: List<Piece>) {
   expect mime.parse_mailboxes_strict(head.get("To") else [])
     == [mime.Mailbox { name: text, address: "ann@example.com" }]
 }
+
+test "a list's fields hold any name and address" {
+  expect list_fields(named("Developers"))
+    == "List-Id: Developers <ann.example.com>\nList-Post: <mailto:ann@example.com>\n"
+  expect list_fields(named("")).starts_with("List-Id: <ann.example.com>\n")
+  expect list_fields(Person { ..named("R&D, Köln"), address: "r&d+new?@example.com" }) == """
+    List-Id: "R&D," =?UTF-8?B?S8O2bG4=?= <r&d+new?.example.com>
+    List-Post: <mailto:r%26d+new%3F@example.com>
+
+    """
+}

@@ -2,7 +2,7 @@
 import file_trees { TreeWriter }
 import extra/mbox
 import ./message
-import ./post { Folder, Holding, PersonId }
+import ./post { Folder, Holding, PersonId, Route }
 import ./story { Story }
 
 pub const folder_name = "mailboxes"
@@ -33,8 +33,8 @@ table path_suffix(format: Format, folder: Folder) -> Str {
   :maildir | :sent  => "/.Sent"
 }
 
-fn copy_text(played: Story, held: Holding) -> Text {
-  message.copy_text(played.message(held.message), played.persons(held.bcc), played.messages)
+fn copy_text(played: Story, held: Holding, route: Route) -> Text {
+  message.copy_text(played.message(held.message), route, played.persons(held.bcc), played.messages)
 }
 
 fn add_mbox(edit tree: TreeWriter, path: Str, played: Story, holdings: [Holding]) {
@@ -42,15 +42,17 @@ fn add_mbox(edit tree: TreeWriter, path: Str, played: Story, holdings: [Holding]
     path,
     fill: add => for held in holdings {
       sent = played.message(held.message)
-      entry = mbox.Message {
-        bytes: copy_text(played, held).into_bytes(),
-        sender: sent.sender.address,
-        received_at: sent.sent_at,
-      }
+      for route in held.routes {
+        entry = mbox.Message {
+          bytes: copy_text(played, held, route).into_bytes(),
+          sender: sent.sender.address,
+          received_at: sent.sent_at,
+        }
 
-      var written = List<u8>()
-      mbox.write(entry, edit written)
-      add(written)
+        var written = List<u8>()
+        mbox.write(entry, edit written)
+        add(written)
+      }
     },
   )
 }
@@ -58,8 +60,10 @@ fn add_mbox(edit tree: TreeWriter, path: Str, played: Story, holdings: [Holding]
 fn add_maildir(edit tree: TreeWriter, path: Str, played: Story, holdings: [Holding]) {
   for name in ["cur", "new", "tmp"] { tree.add_folder("{path}/{name}") }
   for held in holdings {
-    // ":2," begins the list of flags, which is empty.
-    name = "{played.message(held.message).unique_name()}:2,"
-    tree.add_file("{path}/cur/{name}", fill: add => add(copy_text(played, held)))
+    for route in held.routes {
+      // ":2," begins the list of flags, which is empty.
+      name = "{played.message(held.message).file_name(route)}:2,"
+      tree.add_file("{path}/cur/{name}", fill: add => add(copy_text(played, held, route)))
+    }
   }
 }

@@ -115,8 +115,13 @@ fn line_for(step: Step, label: Str, target: Str) -> Text {
   line + "\n"
 }
 
+fn texts_in(played: Story, owner: PersonId, folder: Folder) -> List<Text> {
+  played.post.holdings(owner, folder)
+    .flat_map(held => { held.routes.map(route => copy_text(played, held, route)) })
+}
+
 fn copies(played: Story, who: Who, folder: Folder) -> List<Text> {
-  played.post.holdings(PersonId(Int(who)), folder).map(held => copy_text(played, held))
+  texts_in(played, PersonId(Int(who)), folder)
 }
 
 fn addresses(head: mime.Headers, field: Field) -> List<Text> {
@@ -221,7 +226,7 @@ fn with_active_spy(script: Str, program: SpyProgram, moves: [SpyMove]) -> SpyScr
 fn inbox_of(played: Story, who: Who) -> List<Text> {
   at = played.people.find_where(person => person.handle == who.name)
     else panic("everyone is declared")
-  played.post.holdings(PersonId(at), :inbox).map(held => copy_text(played, held))
+  texts_in(played, PersonId(at), :inbox)
 }
 
 fn expect_spy_stays_hidden(scripts: SpyScripts) {
@@ -325,7 +330,7 @@ fn expect_one_message_for_each_id(scripts: [Text]) {
   for script in scripts {
     played = story.play(script)
     for sent in played.messages {
-      received = message.copy_text(sent, [], played.messages)
+      received = message.copy_text(sent, :direct, [], played.messages)
       first_seen = by_id.get_or_insert(sent.id, received)
       expect first_seen == received
     }

@@ -4,11 +4,12 @@ import sha256
 import smtp
 import time
 import ./headers
-import ./post { MessageId }
+import ./post { ListId, MessageId, Route }
 import ./reply_headers { ReplyHeaders }
-import ./script { Person }
+import ./script { MailingList, Person }
 
-// What every recipient gets. It has no place for blind copies, so quoting it can't reveal one.
+// A message as its sender wrote it, which is what a direct copy has. It has no place for blind
+// copies or a list's members, so quoting it can't reveal one.
 pub data Message {
   id: Text,  // The Message-ID, without its angle brackets.
   sent_at: Moment,
@@ -20,7 +21,20 @@ pub data Message {
   mailer: Text = "",
   lines: List<Text>,
   attachment: MessageId? = none,
+  list_copies: List<ListCopy> = [],  // In the order of To and Cc.
 }
+
+// What one list makes of a message. Every member gets the same.
+pub data ListCopy { list: ListId, settings: MailingList }
+
+// Where a route's copy is in `list_copies`, or none for the direct copy.
+fn Message.position_of(self, route: Route) -> Int? {
+  :via(list) = route else return none
+  @list_copies.find_where(relayed => relayed.list == list)
+    else panic("a copy comes only from a list that the message went to")
+}
+
+fn Message.list_copy(self, route: Route) -> read ListCopy? { @list_copies[try @position_of(route)] }
 
 const max_line_bytes = 998
 
@@ -36,7 +50,7 @@ const attachment_head =
 pub fn new_id(message: Message, parent_id: Str, all: [Message]) -> Text {
   (to_the_second, _) = time.format(message.sent_at).cut('.')
   digits = to_the_second.bytes.filter(byte => byte.is_digit()).utf8_lossy()
-  hash = sha256.sha256(copy_text(message, [], all) + parent_id)
+  hash = sha256.sha256(copy_text(message, :direct, [], all) + parent_id)
   (_, domain) = message.sender.address.cut_last('@')
   "{digits}.{codec.hex(hash[..8])}@{domain else panic("an address was checked when it was read")}"
 }
@@ -44,26 +58,35 @@ pub fn new_id(message: Message, parent_id: Str, all: [Message]) -> Text {
 // The id without its domain. These names sort by time.
 pub fn Message.unique_name(self) -> Str { @id.cut('@').0 }
 
+// A name for one copy's file. A message's copies may share an id, so those from lists are numbered.
+// These names sort in the order of delivery.
+pub fn Message.file_name(self, route: Route) -> Text {
+  at = @position_of(route) else return @unique_name()
+  digits = "{@list_copies.size}".size
+  "{@unique_name()}_{(at + 1).zero_pad(digits)}"
+}
+
 // Returns one copy of a message. It lists `bcc`, which is empty unless the copy is the sender's.
 // `all` is every message, indexed by MessageId.
-pub fn copy_text(message: Message, bcc: [Person], all: [Message]) -> Text {
+pub fn copy_text(message: Message, route: Route, bcc: [Person], all: [Message]) -> Text {
   var text = headers.field("Bcc", headers.address_words(bcc))
-  var current: read Message = message, open_boundaries = List<Text>()
+  var current: read Message = message, current_route = route, open_boundaries = List<Text>()
   while current.attachment is some(attached) {
     boundary = "{boundary_start}{current.unique_name()}"
-    text.add(head(current, all))
+    text.add(head(current, current_route, all))
     text.add("Content-Type: multipart/mixed;\n boundary=\"{boundary}\"\n\n")
     text.add("--{boundary}\n{text_part(current.lines)}\n--{boundary}\n{attachment_head}")
     open_boundaries.push(boundary)
     current = all[Int(attached)]
+    current_route = :direct
   }
 
-  text.add(head(current, all) + text_part(current.lines))
+  text.add(head(current, current_route, all) + text_part(current.lines))
   while open_boundaries.pop() is some(boundary) { text.add("\n--{boundary}--\n") }
   text
 }
 
-fn head(message: Message, all: [Message]) -> Text {
+fn head(message: Message, route: Route, all: [Message]) -> Text {
   to: List<Text> = if message.to.is_empty() and message.cc.is_empty() {
     ["undisclosed-recipients:;"]
   } else {
@@ -86,9 +109,12 @@ fn head(message: Message, all: [Message]) -> Text {
       message.reply_headers.references.map(id => bracketed_id(all[Int(id)])),
     ),
     headers.field("X-Mailer", headers.text_words(message.mailer)),
+    if message.list_copy(route) is some(relayed) { list_fields(relayed.settings) } else { "" },
     "MIME-Version: 1.0\n",
   ].join("")
 }
+
+fn list_fields(list: MailingList) -> Text { headers.list_fields(list.contact) }
 
 fn bracketed_id(message: Message) -> Text { "<{message.id}>" }
 

@@ -16,7 +16,7 @@ fn lunch() -> Message {
 }
 
 test "a received copy" {
-  expect copy_text(lunch(), [], []) == """
+  expect copy_text(lunch(), :direct, [], []) == """
     From: Ann Lee <ann@lee.example>
     To: Bob <bob@example.com>
     Subject: Lunch
@@ -32,14 +32,14 @@ test "a received copy" {
 }
 
 test "the sender's copy of a message that has only blind copies" {
-  expect copy_text(Message { ..lunch(), to: [] }, [bob], []).starts_with(
+  expect copy_text(Message { ..lunch(), to: [] }, :direct, [bob], []).starts_with(
     "Bcc: Bob <bob@example.com>\nFrom: Ann Lee <ann@lee.example>\nTo: undisclosed-recipients:;\n"
   )
 }
 
 test "a mail library reads back text that isn't ASCII, or has long lines" {
   line = each("café = 1 ", "x", ".", "From ").repeat(each(1, 998, 999))
-  written = copy_text(Message { ..lunch(), lines: [line, "", line] }, [], [])
+  written = copy_text(Message { ..lunch(), lines: [line, "", line] }, :direct, [], [])
   expect written.is_ascii() and written.lines().all(row => row.size <= 998)
 
   (part, errors) = mime.parse(written, mime.Limits {})
@@ -58,9 +58,9 @@ test "an attached message is whole, with its own attachment and no blind copies"
   outer = Message { ..lunch(), id: "3@lee.example", lines: ["Look."], attachment: MessageId(1) }
   all = [lunch(), inner, outer]
 
-  (part, errors) = mime.parse(copy_text(outer, [bob], all), mime.Limits {})
+  (part, errors) = mime.parse(copy_text(outer, :direct, [bob], all), mime.Limits {})
   expect errors.is_empty() and part.body_parts("text/plain")[0].text_strict() == "Look.\n"
-  expect part.attachments()[0].decoded_body_strict() == copy_text(inner, [], all).bytes
+  expect part.attachments()[0].decoded_body_strict() == copy_text(inner, :direct, [], all).bytes
 }
 
 test "reply headers name messages by their ids" {
@@ -70,7 +70,7 @@ test "reply headers name messages by their ids" {
     references: [MessageId(0), MessageId(1)],
   }
 
-  expect copy_text(Message { ..lunch(), id: "3@lee.example", reply_headers }, [], all)
+  expect copy_text(Message { ..lunch(), id: "3@lee.example", reply_headers }, :direct, [], all)
     .contains("\nIn-Reply-To: <2@lee.example>\nReferences: <1@lee.example> <2@lee.example>\n")
 }
 
@@ -84,14 +84,43 @@ test "a line that looks like a boundary doesn't end its part" {
     attachment: MessageId(0),
   }
 
-  (part, errors) = mime.parse(copy_text(outer, [], [inner]), mime.Limits {})
+  (part, errors) = mime.parse(copy_text(outer, :direct, [], [inner]), mime.Limits {})
   expect errors.is_empty() and part.body_parts("text/plain")[0].text_strict() == "See.\n{line}\n"
   expect part.attachments().map(attached => attached.decoded_body_strict())
-    == [copy_text(inner, [], []).into_bytes()]
+    == [copy_text(inner, :direct, [], []).into_bytes()]
 }
 
 test "the same words sent a second later have another id" (seconds: i32) {
   sent_at = Moment.from_seconds(seconds)
   expect new_id(Message { ..lunch(), sent_at }, "", [])
     != new_id(Message { ..lunch(), sent_at: sent_at + 1s }, "", [])
+}
+
+const dev = MailingList {
+  contact: Person { handle: "dev", name: "Developers", address: "dev@lists.example" },
+}
+
+const via_dev = Route.via(ListId(0))
+
+fn lunch_for(settings: MailingList) -> Message {
+  Message {
+    ..lunch(),
+    to: [settings.contact],
+    list_copies: [ListCopy { list: ListId(0), settings }],
+  }
+}
+
+test "a list with no settings adds only its two headers" {
+  added = "List-Id: Developers <dev.lists.example>\nList-Post: <mailto:dev@lists.example>\n"
+  expect copy_text(lunch_for(dev), via_dev, [], [])
+    == copy_text(lunch_for(dev), :direct, [], []).replace("MIME-", "{added}MIME-")
+}
+
+test "the copies' file names differ, and sort in the order of delivery" {
+  list_copies = List.filled_by(12, at => ListCopy { list: ListId(20 - at), settings: dev })
+  sent = Message { ..lunch(), list_copies }
+  routes = [Route.direct] + list_copies.map(relayed => Route.via(relayed.list))
+  flags = each("", ":2,")
+  names = routes.map(route => sent.file_name(route) + flags)
+  expect names.is_sorted() and Set.of(names).size == 13
 }

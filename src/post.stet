@@ -17,19 +17,32 @@ pub type Relation = reply | follow_up | forward
 // Where a message truly came from, whatever its headers say.
 pub data Link { relation: Relation, parent: MessageId }
 
-// The people that every reader of a message can see.
-pub data Heading { sender: PersonId, to: List<PersonId> = [], cc: List<PersonId> = [] }
+// How a copy of a message came to a folder. The sender's own copy is a direct one.
+pub type Route = direct | via(ListId)
+
+// The people and lists that every reader of a message can see.
+pub data Heading { sender: PersonId, to: List<Recipient> = [], cc: List<Recipient> = [] }
+
+pub spec fn Heading.shows(self, named: Recipient) -> Bool { @to.has(named) or @cc.has(named) }
 
 pub fn Heading.is_addressed_to(self, person: PersonId) -> Bool {
-  claim result == (@to + @cc).has(person)
+  claim result == (@to + @cc).has(:person(person))
 
-  @to.has(person) or @cc.has(person)
+  @to.has(:person(person)) or @cc.has(:person(person))
+}
+
+// The lists that a message goes to, in the order of To and Cc.
+pub fn Heading.lists(self) -> List<ListId> {
+  claim every list: ListId { result.has(list) == @shows(:list(list)) }
+
+  (@to + @cc).filter_map(named => if named is :list(list) { list } else { none })
 }
 
 pub type Folder = inbox | sent
 
-// A message in someone's folder, with the blind copies that this copy may show.
-pub data Holding { message: MessageId, bcc: List<PersonId> }
+// A message in someone's folder, with the blind copies that it may show there. The folder has one
+// copy of it for each of `routes`, in that order.
+pub data Holding { message: MessageId, bcc: List<PersonId>, routes: List<Route> = [:direct] }
 
 pub type Refusal =
   | no_recipients
@@ -39,19 +52,43 @@ pub type Refusal =
   | never_had
   | deleted
 
-type Envelope { heading: Heading, bcc: List<PersonId>, link: Link?, deleted_by: List<PersonId> }
+// A list that a message went to, and its members at that time.
+type Mailing { list: ListId, members: Set<PersonId> }
+
+type Envelope {
+  heading: Heading,
+  bcc: List<PersonId>,
+  mailings: List<Mailing>,
+  link: Link?,
+  deleted_by: List<PersonId>,
+}
+
+fn Envelope.went_directly_to(self, person: PersonId) -> Bool {
+  @heading.is_addressed_to(person) or @bcc.has(person)
+}
 
 fn Envelope.was_received_by(self, person: PersonId) -> Bool {
-  @heading.is_addressed_to(person) or @bcc.has(person)
+  @went_directly_to(person) or @mailings.any(mailing => mailing.members.has(person))
+}
+
+// The ways that this message reached a person: directly first, and then through each list.
+fn Envelope.routes_to(self, person: PersonId) -> List<Route> {
+  claim every route: Route { result.has(route) == reached(self, person, route) }
+
+  var routes = List<Route>()
+  if @went_directly_to(person) { routes.push(:direct) }
+  for mailing in @mailings {
+    if mailing.members.has(person) { routes.push(:via(mailing.list)) }
+  }
+
+  routes
 }
 
 // `members` has each list's current members. A list that nobody has joined has no entry.
 pub type Post { envelopes: List<Envelope> = [], members: Map<ListId, Set<PersonId>> = Map() }
   // Nobody who gets a blind copy is among the recipients that everyone sees.
   claim every envelope in @envelopes {
-    every person in envelope.bcc {
-      not envelope.heading.to.has(person) and not envelope.heading.cc.has(person)
-    }
+    every person in envelope.bcc { not envelope.heading.shows(:person(person)) }
   }
   // A parent is older than its child, so the links form trees.
   claim every at, envelope in @envelopes {
@@ -65,8 +102,18 @@ pub type Post { envelopes: List<Envelope> = [], members: Map<ListId, Set<PersonI
     }
   }
 
+spec fn reached(envelope: Envelope, person: PersonId, route: Route) -> Bool {
+  match route {
+    :direct => envelope.heading.shows(:person(person)) or envelope.bcc.has(person)
+    :via(list) => any mailing in envelope.mailings {
+      mailing.list == list and mailing.members.has(person)
+    }
+  }
+}
+
 spec fn is_recipient(envelope: Envelope, person: PersonId) -> Bool {
-  envelope.heading.to.has(person) or envelope.heading.cc.has(person) or envelope.bcc.has(person)
+  reached(envelope, person, :direct)
+    or any mailing in envelope.mailings { mailing.members.has(person) }
 }
 
 // The spec's rule for what a folder holds.
@@ -74,6 +121,13 @@ spec fn belongs_in(envelope: Envelope, owner: PersonId, folder: Folder) -> Bool 
   not envelope.deleted_by.has(owner) and match folder {
     :inbox => is_recipient(envelope, owner)
     :sent => envelope.heading.sender == owner
+  }
+}
+
+spec fn copy_belongs_in(envelope: Envelope, owner: PersonId, folder: Folder, route: Route) -> Bool {
+  belongs_in(envelope, owner, folder) and match folder {
+    :inbox => reached(envelope, owner, route)
+    :sent => route is :direct
   }
 }
 
@@ -120,6 +174,16 @@ pub spec fn Post.has_in(self, owner: PersonId, folder: Folder, message: MessageI
   @envelopes.get(Int(message)) is some(envelope) and belongs_in(envelope, owner, folder)
 }
 
+pub spec fn Post.has_copy_in(
+  self,
+  owner: PersonId,
+  folder: Folder,
+  message: MessageId,
+  route: Route,
+) -> Bool {
+  @envelopes.get(Int(message)) is some(envelope) and copy_belongs_in(envelope, owner, folder, route)
+}
+
 pub spec fn Post.has_blind_copy(self, person: PersonId, message: MessageId) -> Bool {
   @envelopes.get(Int(message)) is some(envelope) and envelope.bcc.has(person)
 }
@@ -160,6 +224,7 @@ pub spec fn Post.has_same_history_as(self, before: Post) -> Bool {
   @envelopes.size == before.envelopes.size and every at, envelope in before.envelopes {
     @envelopes[at].heading == envelope.heading
       and @envelopes[at].bcc == envelope.bcc
+      and @envelopes[at].mailings == envelope.mailings
       and @envelopes[at].link == envelope.link
   }
 }
@@ -212,22 +277,36 @@ fn Envelope.refusal_to_answer(self, person: PersonId, relation: Relation) -> Ref
   }
 }
 
-// Delivers a message to everyone in `heading` and `bcc`, and keeps a copy for its sender.
+// Delivers a message to everyone in `heading` and `bcc`, and to the members of the lists in
+// `heading`. It keeps a copy for its sender.
 pub fn Post.send(edit self, heading: Heading, bcc: [PersonId], link: Link? = none) -> MessageId {
   require if link is some(known) { Int(known.parent) < @envelopes.size }
 
   claim succeeds
     == (heading.to.size + heading.cc.size + bcc.size > 0
-      and (every person in bcc { not heading.to.has(person) and not heading.cc.has(person) })
+      and (every person in bcc { not heading.shows(:person(person)) })
       and if link is some(known) {
         may_answer((old @envelopes)[Int(known.parent)], heading.sender, known.relation)
       })
 
   claim if succeeds {
     Int(result) == (old @envelopes).size
-      and @envelopes == old @envelopes + [Envelope { heading, bcc, link, deleted_by: [] }]
+      and @adds_one_to(old self)
+      and @envelopes.last() is some(added)
+      and added == Envelope { heading, bcc, mailings: added.mailings, link, deleted_by: [] }
   }
 
+  // I get a list's copy exactly when the message is sent to that list while I'm a member.
+  claim if succeeds {
+    every person: PersonId {
+      every list: ListId {
+        @has_copy_in(person, :inbox, result, :via(list))
+          == (heading.shows(:list(list)) and (old self).is_member(person, list))
+      }
+    }
+  }
+
+  claim @has_same_members_as(old self)
   claim if fails { @envelopes == old @envelopes }
 
   if link is some(known) {
@@ -242,16 +321,17 @@ pub fn Post.send(edit self, heading: Heading, bcc: [PersonId], link: Link? = non
   if bcc.any(person => heading.is_addressed_to(person)) { fail Refusal.blind_copy_shown }
 
   message = MessageId(@envelopes.size)
-  @envelopes.push(Envelope { heading, bcc, link, deleted_by: [] })
+  mailings = heading.lists().map(list => Mailing { list, members: @members.get(list) else Set() })
+  @envelopes.push(Envelope { heading, bcc, mailings, link, deleted_by: [] })
   message
 }
 
-// Removes a message from both of one person's folders.
+// Removes every copy of a message from both of one person's folders.
 pub fn Post.delete(edit self, person: PersonId, message: MessageId) {
   require Int(message) < @envelopes.size
 
   claim succeeds == is_held((old @envelopes)[Int(message)], person)
-  claim @envelopes.size == (old @envelopes).size
+  claim @envelopes.size == (old @envelopes).size and @has_same_members_as(old self)
   claim every at, before in old @envelopes {
     if succeeds and at == Int(message) {
       @envelopes[at] == Envelope { ..before, deleted_by: before.deleted_by + [person] }
@@ -279,6 +359,13 @@ pub fn Post.holdings(self, owner: PersonId, folder: Folder) -> List<Holding> {
 
   claim every i in 1..result.size { Int(result[i - 1].message) < Int(result[i].message) }
 
+  // Each has every copy that came to this folder, and no other.
+  claim every held in result {
+    every route: Route {
+      held.routes.has(route) == @has_copy_in(owner, folder, held.message, route)
+    }
+  }
+
   // Only the sender learns of blind copies, and never from a received copy.
   claim every held in result {
     held.bcc.is_empty()
@@ -295,7 +382,11 @@ pub fn Post.holdings(self, owner: PersonId, folder: Folder) -> List<Holding> {
     if envelope.deleted_by.has(owner) { continue }
     match folder {
       :inbox => if envelope.was_received_by(owner) {
-        holdings.push(Holding { message: MessageId(at), bcc: [] })
+        holdings.push(Holding {
+          message: MessageId(at),
+          bcc: [],
+          routes: envelope.routes_to(owner),
+        })
       }
       :sent => if envelope.heading.sender == owner {
         holdings.push(Holding { message: MessageId(at), bcc: envelope.bcc })

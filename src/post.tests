@@ -7,12 +7,15 @@ const first = MessageId(0)
 // Ann has written to Bob, with a blind copy to Cat.
 fn after_one_message() -> Post {
   var post = Post.new()
-  _ = post.send(Heading { sender: ann, to: [bob] }, [cat]) catch _ { panic("it can be sent") }
+  _ = post.send(Heading { sender: ann, to: [:person(bob)] }, [cat]) catch _ {
+    panic("it can be sent")
+  }
+
   post
 }
 
 fn Post.answer(edit self, sender: PersonId, relation: Relation) -> MessageId {
-  @send(Heading { sender, to: [dan] }, [], Link { relation, parent: first })
+  @send(Heading { sender, to: [:person(dan)] }, [], Link { relation, parent: first })
 }
 
 test "only the sender's copy lists the blind copies" {
@@ -25,7 +28,7 @@ test "only the sender's copy lists the blind copies" {
 
 test "a message to oneself is in both folders, until it's deleted" {
   var post = Post.new()
-  _ = post.send(Heading { sender: ann, to: [ann] }, [cat])
+  _ = post.send(Heading { sender: ann, to: [:person(ann)] }, [cat])
   expect post.holdings(ann, :inbox) == [Holding { message: first, bcc: [] }]
   expect post.holdings(ann, :sent) == [Holding { message: first, bcc: [cat] }]
 
@@ -55,5 +58,43 @@ test "a deleted message can't be used again" {
 test "a message needs a recipient, and a blind one can't also be shown" {
   var post = Post.new()
   expect post.send(Heading { sender: ann }, []) fails :no_recipients
-  expect post.send(Heading { sender: ann, cc: [bob] }, [bob]) fails :blind_copy_shown
+  expect post.send(Heading { sender: ann, cc: [:person(bob)] }, [bob]) fails :blind_copy_shown
+}
+
+const dev = ListId(0)
+const ops = ListId(1)
+
+// Ann and Bob are in dev, and Bob and Cat in ops. Ann has written to both, and to Bob.
+fn after_list_message() -> Post {
+  var post = Post.new()
+  for (person, list) in [(ann, dev), (bob, dev), (bob, ops), (cat, ops)] {
+    _ = post.set_member(person, list, true)
+  }
+
+  heading = Heading { sender: ann, to: [:list(ops)], cc: [:list(dev), :person(bob)] }
+  _ = post.send(heading, []) catch _ { panic("it can be sent") }
+  post
+}
+
+fn Post.routes(self, owner: PersonId, folder: Folder) -> List<Route> {
+  @holdings(owner, folder).flat_map(held => held.routes)
+}
+
+test "someone who's reached in several ways gets a copy for each, and deletes them all" {
+  var post = after_list_message()
+  expect post.routes(bob, :inbox) == [:direct, :via(ops), :via(dev)]
+  expect post.routes(ann, :inbox) == [:via(dev)] and post.routes(ann, :sent) == [:direct]
+
+  post.delete(bob, first)
+  expect post.routes(bob, :inbox).is_empty() and post.routes(cat, :inbox) == [:via(ops)]
+}
+
+test "joining and leaving leave earlier mail alone" {
+  var post = after_list_message()
+  expect post.set_member(cat, ops, false) and post.set_member(dan, ops, true)
+  expect post.routes(cat, :inbox) == [:via(ops)] and post.routes(dan, :inbox).is_empty()
+  expect post.answer(dan, :reply) fails :not_received
+
+  _ = post.send(Heading { sender: ann, to: [:list(ops)] }, [])
+  expect [cat, dan].map(person => post.holds(person, MessageId(1))) == [false, true]
 }

@@ -48,7 +48,9 @@ pub type Story {
   }
   claim every handle, named in @by_handle { contact_in(@people, @lists, named)?.handle == handle }
   // A message's From, To and Cc are the recorded ones.
-  claim every at, sent in @messages { is_addressed_as(sent, @post.heading(MessageId(at)), @people) }
+  claim every at, sent in @messages {
+    is_addressed_as(sent, @post.heading(MessageId(at)), @people, @lists)
+  }
   // Reply headers say nothing false about where a message came from.
   claim every at, sent in @messages {
     sent.reply_headers.are_in_order_before(at)
@@ -88,6 +90,15 @@ pub fn Story.persons(self, ids: [PersonId]) -> List<Person> {
   claim are_same_people(result, ids, @people)
 
   ids.map(id => @person(id))
+}
+
+fn Story.contacts(self, recipients: [Recipient]) -> List<Person> {
+  claim are_same_contacts(result, recipients, @people, @lists)
+
+  recipients.map(named => match named {
+    :person(id) => @people[Int(id)]
+    :list(id) => @lists[Int(id)].contact
+  })
 }
 
 pub fn Story.message(self, id: MessageId) -> read Message { @messages[Int(id)] }
@@ -224,6 +235,14 @@ fn Story.find_people(self, handles: [Text]) -> List<PersonId> {
   found
 }
 
+fn Story.find_recipients(self, handles: [Text]) -> List<Recipient> {
+  claim if succeeds {
+    every handle, named in @by_handle { result.has(named) == handles.has(handle) }
+  }
+
+  handles.map(handle => @find_recipient(handle))
+}
+
 fn Story.find_message(self, label: Str) -> MessageId {
   @by_label.get(label)
     else fail Problem { message: "no message above this line is labeled {label}" }
@@ -251,7 +270,11 @@ fn Story.find_named(self, draft: Draft) -> Named {
     seen.add(handle)
   }
 
-  Named { to: @find_people(draft.to), cc: @find_people(draft.cc), bcc: @find_people(draft.bcc) }
+  Named {
+    to: @find_recipients(draft.to),
+    cc: @find_recipients(draft.cc),
+    bcc: @find_people(draft.bcc),
+  }
 }
 
 // Who the sender's program addresses a message to, before the script adds anyone.
@@ -289,8 +312,9 @@ fn Story.send(edit self, draft: Draft) {
   window = compose.Window {
     sent_at,
     sender: @person(heading.sender),
-    to: @persons(heading.to),
-    cc: @persons(heading.cc),
+    to: @contacts(heading.to),
+    cc: @contacts(heading.cc),
+    lists: heading.lists().map(list => (list, @lists[Int(list)])),
     subject: draft.subject,
     text: draft.text,
     link,

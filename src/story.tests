@@ -171,3 +171,16 @@ test "joining and leaving take no time" {
   expect story.messages.map(sent => time.format(sent.sent_at))
     == ["2030-01-01T00:00:00.000Z", "2030-01-01T00:05:00.000Z"]
 }
+
+test "a list is a recipient like any other, even with no members" {
+  to_list = cast
+    + "mailing-list dev\n  members ann, bob\nmailing-list idle\n"
+    + "a: ann sends \"Lunch\" to idle cc dev\n"
+  expect last_recipients(to_list + "bob replies all to a") == "ann / idle dev"
+  expect last_recipients(to_list + "bob replies all to a to dev") == "ann dev / idle"
+  expect last_recipients(to_list + "ann replies to a") == "ann / "
+  expect last_recipients(to_list + "ann follows up a") == "idle / dev"
+  expect last_recipients(to_list + "ann forwards a to idle") == "idle / "
+  expect mistake_after_list("ann sends \"x\" to dev cc dev")
+    == "8: dev is listed twice as a recipient"
+}

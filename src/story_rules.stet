@@ -11,10 +11,25 @@ spec fn contact_in(people: [Person], lists: [MailingList], named: Recipient) -> 
   }
 }
 
-spec fn is_addressed_as(sent: Message, heading: Heading, people: [Person]) -> Bool {
+spec fn is_addressed_as(
+  sent: Message,
+  heading: Heading,
+  people: [Person],
+  lists: [MailingList],
+) -> Bool {
   people.get(Int(heading.sender)) == sent.sender
-    and are_same_people(sent.to, heading.to, people)
-    and are_same_people(sent.cc, heading.cc, people)
+    and are_same_contacts(sent.to, heading.to, people, lists)
+    and are_same_contacts(sent.cc, heading.cc, people, lists)
+}
+
+spec fn are_same_contacts(
+  listed: [Person],
+  recipients: [Recipient],
+  people: [Person],
+  lists: [MailingList],
+) -> Bool {
+  listed.size == recipients.size
+    and every at, named in recipients { contact_in(people, lists, named) == listed[at] }
 }
 
 spec fn are_same_people(listed: [Person], ids: [PersonId], people: [Person]) -> Bool {
@@ -49,8 +64,12 @@ spec fn is_sending(before: Story, after: Story, draft: Draft) -> Bool {
     and before.labels.is_prefix_of(after.labels)
     and (draft.label is none or after.labels.last() == draft.label)
     and is_link_from(after.post.link(id), draft.source, before.labels)
+    and (every at, list in after.lists {
+      is_shown_as(after, id, draft, :list(ListId(at)), list.contact.handle)
+    })
     and every at, person in after.people {
-      is_delivered_as(after, id, draft, PersonId(at), person.handle)
+      is_shown_as(after, id, draft, :person(PersonId(at)), person.handle)
+        and is_delivered_as(after, id, draft, PersonId(at), person.handle)
     }
 }
 
@@ -61,12 +80,12 @@ spec fn is_link_from(link: Link?, source: Source?, labels: [Text]) -> Bool {
     and labels.get(Int(known.parent)) == named.label
 }
 
-// Whether one person is addressed as `draft` says, and has the copies that they should.
-spec fn is_delivered_as(
+// Whether one person or list is in To and in Cc just as `draft` says.
+spec fn is_shown_as(
   after: Story,
   id: MessageId,
   draft: Draft,
-  person: PersonId,
+  who: Recipient,
   handle: Text,
 ) -> Bool {
   heading = after.post.heading(id)
@@ -76,25 +95,40 @@ spec fn is_delivered_as(
     original = after.post.heading(link.parent)
     match source.relation {
       :reply => {
-        is_in_to = person == original.sender
+        is_in_to = who == :person(original.sender)
         is_in_cc = source.is_to_all
           and not is_in_to
           and handle != draft.sender
-          and (original.to.has(person) or original.cc.has(person))
+          and (original.to.has(who) or original.cc.has(who))
       }
       :follow_up => {
-        is_in_to = original.to.has(person)
-        is_in_cc = original.cc.has(person)
+        is_in_to = original.to.has(who)
+        is_in_cc = original.cc.has(who)
       }
       :forward => {}
     }
   }
 
-  heading.to.has(person) == is_in_to
-    and heading.cc.has(person) == is_in_cc
-    and after.post.has_blind_copy(person, id) == draft.bcc.has(handle)
-    and after.post.has_in(person, :inbox, id) == (is_in_to or is_in_cc or is_named)
+  heading.to.has(who) == is_in_to and heading.cc.has(who) == is_in_cc
+}
+
+// Whether one person has the copies that they should, given who the message is addressed to.
+spec fn is_delivered_as(
+  after: Story,
+  id: MessageId,
+  draft: Draft,
+  person: PersonId,
+  handle: Text,
+) -> Bool {
+  heading = after.post.heading(id)
+  after.post.has_blind_copy(person, id) == draft.bcc.has(handle)
     and after.post.has_in(person, :sent, id) == (handle == draft.sender)
+    and after.post.has_copy_in(person, :inbox, id, :direct)
+      == (heading.shows(:person(person)) or draft.bcc.has(handle))
+    and every list: ListId {
+      after.post.has_copy_in(person, :inbox, id, :via(list))
+        == (heading.shows(:list(list)) and after.post.is_member(person, list))
+    }
 }
 
 // Whether `after` is `before` less one person's copies of the messages with these labels.
