@@ -53,6 +53,7 @@ pub fn compose(window: Window, program: Habits, earlier: [Message]) -> Message {
   composed.subject = subjects.shortened(window.subject else composed.subject, program)
   composed.list_copies = window.lists.map(((list, settings)) => ListCopy { list, settings })
   composed.id = message.new_id(composed, parent_id, earlier)
+  composed.add_list_ids()
   composed
 }
 

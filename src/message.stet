@@ -7,6 +7,7 @@ import ./headers
 import ./post { ListId, MessageId, Route }
 import ./reply_headers { ReplyHeaders }
 import ./script { MailingList, Person }
+import ./subjects
 
 // A message as its sender wrote it, which is what a direct copy has. It has no place for blind
 // copies or a list's members, so quoting it can't reveal one.
@@ -25,7 +26,7 @@ pub data Message {
 }
 
 // What one list makes of a message. Every member gets the same.
-pub data ListCopy { list: ListId, settings: MailingList }
+pub data ListCopy { list: ListId, settings: MailingList, own_id: Text? = none }
 
 // Where a route's copy is in `list_copies`, or none for the direct copy.
 fn Message.position_of(self, route: Route) -> Int? {
@@ -35,6 +36,21 @@ fn Message.position_of(self, route: Route) -> Int? {
 }
 
 fn Message.list_copy(self, route: Route) -> read ListCopy? { @list_copies[try @position_of(route)] }
+
+pub fn Message.id_of(self, route: Route) -> Str {
+  if @list_copy(route) is some(relayed) and relayed.own_id is some(own) { own } else { @id }
+}
+
+pub fn Message.subject_of(self, route: Route) -> Text {
+  relayed = @list_copy(route) else return @subject
+  subjects.tagged(@subject, relayed.settings.tag)
+}
+
+// The lines that end one copy's text, below the sender's.
+fn Message.footer_of(self, route: Route) -> List<Text> {
+  relayed = @list_copy(route) else return []
+  if relayed.settings.footer.is_empty() { [] } else { ["", relayed.settings.footer] }
+}
 
 const max_line_bytes = 998
 
@@ -46,12 +62,33 @@ const attachment_head =
 
 // The time keeps a script's ids apart, since it sends one message at a time. The hash keeps them
 // apart from other scripts' ids, so that several outputs can be loaded into one server. It covers
-// all of a received copy. It mustn't cover Bcc, or a reader could test a guess at who got one.
+// all of a direct copy, and what each list will change. It mustn't cover Bcc or a list's members,
+// or a reader could test a guess at who got a copy.
 pub fn new_id(message: Message, parent_id: Str, all: [Message]) -> Text {
-  (to_the_second, _) = time.format(message.sent_at).cut('.')
+  changes = message.list_copies.map(relayed => {
+    list = relayed.settings
+    "\n{list.contact.address}\n{list.tag}\n{list.footer}\n{list.reply_to.name} {list.message_id.name}"
+  })
+
+  contents = copy_text(message, :direct, [], all) + parent_id + changes.join("")
+  hashed_id(message.sent_at, contents, message.sender)
+}
+
+// Gives an id to the copy from each list that replaces them. The message must have its own by now.
+pub fn Message.add_list_ids(edit self) {
+  for edit relayed in @list_copies {
+    list = relayed.settings.contact
+    if relayed.settings.message_id is :replace {
+      relayed.own_id = hashed_id(@sent_at, "{@id} {list.address}", list)
+    }
+  }
+}
+
+fn hashed_id(sent_at: Moment, contents: Str, issuer: Person) -> Text {
+  (to_the_second, _) = time.format(sent_at).cut('.')
   digits = to_the_second.bytes.filter(byte => byte.is_digit()).utf8_lossy()
-  hash = sha256.sha256(copy_text(message, :direct, [], all) + parent_id)
-  (_, domain) = message.sender.address.cut_last('@')
+  hash = sha256.sha256(contents)
+  (_, domain) = issuer.address.cut_last('@')
   "{digits}.{codec.hex(hash[..8])}@{domain else panic("an address was checked when it was read")}"
 }
 
@@ -75,13 +112,13 @@ pub fn copy_text(message: Message, route: Route, bcc: [Person], all: [Message]) 
     boundary = "{boundary_start}{current.unique_name()}"
     text.add(head(current, current_route, all))
     text.add("Content-Type: multipart/mixed;\n boundary=\"{boundary}\"\n\n")
-    text.add("--{boundary}\n{text_part(current.lines)}\n--{boundary}\n{attachment_head}")
+    text.add("--{boundary}\n{text_part(current, current_route)}\n--{boundary}\n{attachment_head}")
     open_boundaries.push(boundary)
     current = all[Int(attached)]
     current_route = :direct
   }
 
-  text.add(head(current, current_route, all) + text_part(current.lines))
+  text.add(head(current, current_route, all) + text_part(current, current_route))
   while open_boundaries.pop() is some(boundary) { text.add("\n--{boundary}--\n") }
   text
 }
@@ -100,9 +137,9 @@ fn head(message: Message, route: Route, all: [Message]) -> Text {
     headers.field("From", headers.address_words([message.sender])),
     headers.field("To", to),
     headers.field("Cc", headers.address_words(message.cc)),
-    headers.field("Subject", headers.text_words(message.subject)),
+    headers.field("Subject", headers.text_words(message.subject_of(route))),
     headers.field("Date", [headers.date(message.sent_at, message.sender.zone)]),
-    headers.field("Message-ID", [bracketed_id(message)]),
+    headers.field("Message-ID", ["<{message.id_of(route)}>"]),
     headers.field("In-Reply-To", answered),
     headers.field(
       "References",
@@ -114,14 +151,22 @@ fn head(message: Message, route: Route, all: [Message]) -> Text {
   ].join("")
 }
 
-fn list_fields(list: MailingList) -> Text { headers.list_fields(list.contact) }
+fn list_fields(list: MailingList) -> Text {
+  reply_to: List<Person> = if list.reply_to is :list { [list.contact] } else { [] }
+  headers.field("Reply-To", headers.address_words(reply_to)) + headers.list_fields(list.contact)
+}
 
 fn bracketed_id(message: Message) -> Text { "<{message.id}>" }
 
-fn text_part(lines: [Text]) -> Text {
-  text = lines.join("\n") + "\n"
+fn text_part(message: Message, route: Route) -> Text {
+  footer = message.footer_of(route)
+  var text = message.lines.join("\n") + "\n"
+  for line in footer { text.add("{line}\n") }
+
   start = "Content-Type: text/plain; charset=UTF-8\nContent-Transfer-Encoding:"
-  if text.is_ascii() and lines.all(line => can_go_unencoded(line)) {
+  if text.is_ascii()
+      and message.lines.all(line => can_go_unencoded(line))
+      and footer.all(line => can_go_unencoded(line)) {
     "{start} 7bit\n\n{text}"
   } else {
     "{start} quoted-printable\n\n{smtp.quoted_printable(text).replace("\r\n", "\n")}"

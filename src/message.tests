@@ -103,11 +103,14 @@ const dev = MailingList {
 const via_dev = Route.via(ListId(0))
 
 fn lunch_for(settings: MailingList) -> Message {
-  Message {
+  var sent = Message {
     ..lunch(),
     to: [settings.contact],
     list_copies: [ListCopy { list: ListId(0), settings }],
   }
+
+  sent.add_list_ids()
+  sent
 }
 
 test "a list with no settings adds only its two headers" {
@@ -123,4 +126,66 @@ test "the copies' file names differ, and sort in the order of delivery" {
   flags = each("", ":2,")
   names = routes.map(route => sent.file_name(route) + flags)
   expect names.is_sorted() and Set.of(names).size == 13
+}
+
+const busy_dev = MailingList {
+  ..dev,
+  tag: "[dev]",
+  footer: "Sent through dev",
+  reply_to: :list,
+  message_id: :replace,
+}
+
+test "a list's settings change its own copy, and not the direct one" {
+  sent = lunch_for(busy_dev)
+  id = sent.id_of(via_dev)
+  expect id.starts_with("19700101000000.") and id.ends_with("@lists.example")
+  expect copy_text(sent, via_dev, [], []) == """
+    From: Ann Lee <ann@lee.example>
+    To: Developers <dev@lists.example>
+    Subject: [dev] Lunch
+    Date: Thu, 1 Jan 1970 01:00:00 +0100
+    Message-ID: <{id}>
+    Reply-To: Developers <dev@lists.example>
+    List-Id: Developers <dev.lists.example>
+    List-Post: <mailto:dev@lists.example>
+    MIME-Version: 1.0
+    Content-Type: text/plain; charset=UTF-8
+    Content-Transfer-Encoding: 7bit
+
+    Noon?
+
+    Sent through dev
+
+    """
+  expect copy_text(sent, :direct, [], []) == copy_text(lunch_for(dev), :direct, [], [])
+}
+
+test "any footer ends the text, and leaves an attachment alone" {
+  footer = each("Bye", "Tschüss", "--=_2", "x".repeat(999))
+  outer = Message {
+    ..lunch_for(MailingList { ..busy_dev, footer }),
+    id: "2@lee.example",
+    attachment: MessageId(0),
+  }
+
+  written = copy_text(outer, via_dev, [], [lunch()])
+  expect written.is_ascii() and written.lines().all(row => row.size <= 998)
+
+  (part, errors) = mime.parse(written, mime.Limits {})
+  expect errors.is_empty()
+    and part.body_parts("text/plain")[0].text_strict() == "Noon?\n\n{footer}\n"
+  expect part.attachments().map(attached => attached.decoded_body_strict())
+    == [copy_text(lunch(), :direct, [], []).into_bytes()]
+}
+
+test "a message has another id if its list would send another copy" {
+  other = each(
+    MailingList { ..dev, tag: "x" },
+    MailingList { ..dev, footer: "x" },
+    MailingList { ..dev, reply_to: :list },
+    MailingList { ..dev, message_id: :replace },
+  )
+
+  expect new_id(lunch_for(other), "", []) != new_id(lunch_for(dev), "", [])
 }

@@ -25,7 +25,14 @@ pub data Person {
 
 pub data MailingList {
   contact: Person,  // A header names a list just as it names a person.
+  tag: Text = "",
+  footer: Text = "",
+  reply_to: ReplyTo = :sender,
+  message_id: IdPolicy = :keep,
 }
+
+pub type ReplyTo = sender | list
+pub type IdPolicy = keep | replace
 
 // A name on one of a list's `members` lines.
 pub data Member { handle: Text, line: Int }
@@ -123,7 +130,7 @@ fn parse_person(edit line: Words) -> Statement {
 }
 
 fn parse_mailing_list(edit head: Words, settings: [Line]) -> Statement {
-  list = MailingList { contact: read_contact(edit head, "a mailing list") }
+  var list = MailingList { contact: read_contact(edit head, "a mailing list") }
   head.expect_end()
 
   var members = List<Member>()
@@ -131,9 +138,22 @@ fn parse_mailing_list(edit head: Words, settings: [Line]) -> Statement {
     var line = Words(setting)
     if line.is_at_end() { continue }
 
-    line.expect_word("members")
-    members += read_names(edit line, "a person")
-      .map(handle => Member { handle, line: setting.number })
+    if line.eat("members") {
+      for handle in read_names(edit line, "a person") {
+        members.push(Member { handle, line: setting.number })
+      }
+    } else if line.eat("tag") {
+      list.tag = line.quoted("a tag")
+    } else if line.eat("footer") {
+      list.footer = line.quoted("a footer")
+    } else if line.eat("reply-to") {
+      list.reply_to = line.word_as("'sender' or 'list'", ReplyTo.from_name)
+    } else if line.eat("message-id") {
+      list.message_id = line.word_as("'keep' or 'replace'", IdPolicy.from_name)
+    } else {
+      fail line.expected("'members', 'tag', 'footer', 'reply-to' or 'message-id'")
+    }
+
     line.expect_end()
   }
 

@@ -91,3 +91,17 @@ test "mistakes in a list's statements" {
   expect mistake_in("x: cat joins dev") == "1: only a message can have a label"
   expect mistake_in("cat leaves dev\n  Bye") == "2: the statement above takes no indented lines"
 }
+
+test "a list's settings" {
+  settings = "  tag \"[dev]\"\n  footer \"Bye\"\n  reply-to list\n  message-id replace"
+  expect parsed("mailing-list dev\n{settings}") is :mailing_list(
+    MailingList { tag: "[dev]", footer: "Bye", reply_to: :list, message_id: :replace, .. },
+    _,
+  )
+  expect parsed("mailing-list dev\n{settings}\n  reply-to sender\n  message-id keep")
+    is :mailing_list(MailingList { reply_to: :sender, message_id: :keep, .. }, _)
+  expect parsed(
+    "mailing-list dev\n  "
+      + each("tag dev", "footer", "reply-to all", "message-id no", "quote above")
+  ) fails Mistake { line: 2, .. }
+}

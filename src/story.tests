@@ -184,3 +184,20 @@ test "a list is a recipient like any other, even with no members" {
   expect mistake_after_list("ann sends \"x\" to dev cc dev")
     == "8: dev is listed twice as a recipient"
 }
+
+test "a tag is added after the sender's subject limit, and each list gives its own id" {
+  sent = play("""
+    person ann uses old-phone
+    mailing-list dev
+      tag "[dev]"
+      message-id replace
+    mailing-list ops
+      message-id replace
+    mailing-list all
+    ann sends "Something else altogether, and longer" to dev, ops, all
+    """).messages[0]
+  expect sent.subject_of(:via(ListId(0))) == "[dev] Something else altogether, and"
+
+  ids = sent.list_copies.map(relayed => sent.id_of(:via(relayed.list)))
+  expect Set.of(ids).size == 3 and ids[2] == sent.id
+}

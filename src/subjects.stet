@@ -26,6 +26,12 @@ pub fn shortened(subject: Str, program: Habits) -> Text {
   unicode.first_graphemes(subject, limit).trim_end()
 }
 
+// The subject of a list's copy.
+pub fn tagged(subject: Str, tag: Str) -> Text {
+  if subject.contains(tag) { return subject }
+  if subject.is_empty() { tag } else { "{tag} {subject}" }
+}
+
 fn joined(prefix: Str, subject: Str) -> Text { "{prefix} {subject}".trim_end() }
 
 // What follows `start`, if the subject begins with it in upper or lower case. A match can't end

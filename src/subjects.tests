@@ -75,3 +75,13 @@ test "any prefix is added, and piles up only in a program that stacks" (pieces: 
   expect prefix.starts_with(stem)
   expect counts == [marked_once, "{stem}[2]: Report", "{stem}[3]: Report"]
 }
+
+test tagged {
+  "Lunch", "[dev]"           => "[dev] Lunch"
+  "Re: [dev] Lunch", "[dev]" => "Re: [dev] Lunch"
+  "Re: [dev] Lunch", "[ops]" => "[ops] Re: [dev] Lunch"
+  "[DEV] Lunch", "[dev]"     => "[dev] [DEV] Lunch"
+  "", "[dev]"                => "[dev]"
+  "Lunch", ""                => "Lunch"
+  "", ""                     => ""
+}
