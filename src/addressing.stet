@@ -7,18 +7,23 @@ pub data Named { to: List<Recipient> = [], cc: List<Recipient> = [], bcc: List<P
 
 spec fn Named.has_in_bcc(self, who: Recipient) -> Bool { who is :person(id) and @bcc.has(id) }
 
-// Who a mail program fills in for a reply.
-pub fn for_reply(original: Heading, sender: PersonId, is_to_all: Bool) -> Heading {
-  claim result.sender == sender and result.to == [:person(original.sender)]
+// Who a mail program fills in for a reply to a copy that has `reply_to` as its Reply-To.
+pub fn for_reply(
+  original: Heading,
+  sender: PersonId,
+  is_to_all: Bool,
+  reply_to: Recipient? = none,
+) -> Heading {
+  claim result.sender == sender and result.to == [reply_to else :person(original.sender)]
   claim every who: Recipient {
     result.cc.has(who)
       == (is_to_all
         and (original.to.has(who) or original.cc.has(who))
         and who != :person(sender)
-        and who != :person(original.sender))
+        and not result.to.has(who))
   }
 
-  target = Recipient.person(original.sender)
+  target = reply_to else :person(original.sender)
   if not is_to_all { return Heading { sender, to: [target] } }
   others = (original.to + original.cc).filter(who => who != :person(sender) and who != target)
   Heading { sender, to: [target], cc: others }

@@ -24,3 +24,11 @@ test "naming someone who is already filled in moves them" {
   expect with_named(for_reply(from_ann, bob, true), Named { to: [:person(dan)], bcc: [ann] })
     == Heading { sender: bob, to: [:person(dan)], cc: [:person(cat)] }
 }
+
+test "Reply-To takes the sender's place" {
+  to_list = Heading { sender: ann, to: [dev, :person(bob)], cc: [:person(cat)] }
+  expect for_reply(to_list, bob, false, dev) == Heading { sender: bob, to: [dev] }
+  expect for_reply(to_list, bob, true, dev)
+    == Heading { sender: bob, to: [dev], cc: [:person(cat)] }
+  expect for_reply(from_ann, bob, true, dev).cc.has(:person(ann))
+}

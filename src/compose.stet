@@ -46,7 +46,7 @@ pub fn compose(window: Window, program: Habits, earlier: [Message]) -> Message {
   var parent_id = ""
   if window.link is some(link) {
     parent = earlier[Int(link.parent)]
-    parent_id = parent.id
+    parent_id = parent.id_of(link.route)
     build_on(edit composed, parent, link, program)
   }
 
@@ -59,17 +59,17 @@ pub fn compose(window: Window, program: Habits, earlier: [Message]) -> Message {
 
 // Adds what a program takes from the message that's being answered or forwarded.
 fn build_on(edit composed: Message, parent: Message, link: Link, program: Habits) {
-  composed.subject = subjects.derived(parent.subject, link.relation, program)
+  composed.subject = subjects.derived(parent.subject_of(link.route), link.relation, program)
   composed.reply_headers = reply_headers.derived(link, parent.reply_headers, program)
   if link.relation is not :forward {
-    composed.lines = quoting.reply(composed.lines, parent, program)
+    composed.lines = quoting.reply(composed.lines, parent, link.route, program)
     return
   }
 
   match program.forwarding {
-    :attached => composed.attachment = link.parent
+    :attached => composed.attachment = link.source()
     :inline => {
-      composed.lines = quoting.inline_forward(composed.lines, parent, program)
+      composed.lines = quoting.inline_forward(composed.lines, parent, link.route, program)
       composed.attachment = parent.attachment
     }
   }

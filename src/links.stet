@@ -1,5 +1,5 @@
 // Judges which true links can be recovered from the headers in one person's mailbox.
-import ./post { Link, MessageId, PersonId }
+import ./post { CopyId, Link, MessageId, PersonId }
 import ./reply_headers { ReplyHeaders }
 import ./story { Story }
 
@@ -17,7 +17,7 @@ pub data Finding {
 }
 
 // A reader takes a message's parent from In-Reply-To, or from the end of References.
-spec fn names_parent(headers: ReplyHeaders, parent: MessageId) -> Bool {
+spec fn names_parent(headers: ReplyHeaders, parent: CopyId) -> Bool {
   headers.in_reply_to == parent
     or (headers.references.size > 0 and headers.references[headers.references.size - 1] == parent)
 }
@@ -25,16 +25,16 @@ spec fn names_parent(headers: ReplyHeaders, parent: MessageId) -> Bool {
 // The spec's rule for a link: it's recoverable only when this mailbox contains the evidence.
 spec fn is_judged_rightly(played: Story, owner: PersonId, found: Finding) -> Bool {
   some(sent) = played.messages.get(Int(found.message)) else return false
-  is_named = names_parent(sent.reply_headers, found.link.parent)
+  is_named = names_parent(sent.reply_headers, found.link.source())
   is_here = played.post.holds(owner, found.link.parent)
   match found.verdict {
     :recoverable => is_named and is_here and found.nearest_ancestor is none
     :parent_missing => is_named
       and not is_here
       and is_newest_held(played, owner, sent.reply_headers, found.nearest_ancestor)
-    :headers_dropped => not is_named
-      and not sent.reply_headers.names(found.link.parent)
-      and found.nearest_ancestor is none
+    :headers_dropped => not is_named and found.nearest_ancestor is none and every named: CopyId {
+      if sent.reply_headers.names(named) { named.message != found.link.parent }
+    }
   }
 }
 
@@ -45,10 +45,12 @@ spec fn is_newest_held(
   headers: ReplyHeaders,
   newest: MessageId?,
 ) -> Bool {
-  (if newest is some(id) { headers.names(id) and played.post.holds(owner, id) })
-    and every other: MessageId {
-      if headers.names(other) and played.post.holds(owner, other) {
-        newest is some(id) and Int(other) <= Int(id)
+  (if newest is some(id) {
+    any named in headers.references { named.message == id and played.post.holds(owner, id) }
+  })
+    and every other: CopyId {
+      if headers.names(other) and played.post.holds(owner, other.message) {
+        newest is some(id) and Int(other.message) <= Int(id)
       }
     }
 }
@@ -95,7 +97,7 @@ fn judge(played: Story, owner: PersonId, id: MessageId, link: Link) -> Finding {
   claim if result.nearest_ancestor is some(ancestor) { played.post.is_ancestor(ancestor, id) }
 
   headers = played.message(id).reply_headers
-  if headers.in_reply_to != link.parent and headers.references.last() != link.parent {
+  if headers.in_reply_to != link.source() and headers.references.last() != link.source() {
     return Finding { message: id, link, verdict: :headers_dropped }
   }
 
@@ -103,9 +105,9 @@ fn judge(played: Story, owner: PersonId, id: MessageId, link: Link) -> Finding {
     return Finding { message: id, link, verdict: :recoverable }
   }
 
-  nearest_ancestor = headers.references.last_where(named => played.post.holds(owner, named))
-  proof if nearest_ancestor is some(named) { story.headers_name_only_ancestors(played, id, named) }
-  Finding { message: id, link, verdict: :parent_missing, nearest_ancestor }
+  nearest = headers.references.last_where(named => played.post.holds(owner, named.message))
+  proof if nearest is some(named) { story.headers_name_only_ancestors(played, id, named) }
+  Finding { message: id, link, verdict: :parent_missing, nearest_ancestor: nearest?.message }
 }
 
 // Groups a mailbox's messages as far as their headers allow. Two messages that name the same
@@ -115,7 +117,7 @@ pub fn header_threads(played: Story, owner: PersonId) -> List<List<MessageId>> {
   for at, sent in played.messages {
     if not played.post.holds(owner, MessageId(at)) { continue }
     held.push(MessageId(at))
-    for named in sent.reply_headers.ancestors() { groups.join(MessageId(at), named) }
+    for named in sent.reply_headers.ancestors() { groups.join(MessageId(at), named.message) }
   }
 
   var threads = Map<MessageId, List<MessageId>>()

@@ -4,7 +4,7 @@ import sha256
 import smtp
 import time
 import ./headers
-import ./post { ListId, MessageId, Route }
+import ./post { CopyId, ListId, Route }
 import ./reply_headers { ReplyHeaders }
 import ./script { MailingList, Person }
 import ./subjects
@@ -21,7 +21,7 @@ pub data Message {
   reply_headers: ReplyHeaders = ReplyHeaders {},
   mailer: Text = "",
   lines: List<Text>,
-  attachment: MessageId? = none,
+  attachment: CopyId? = none,
   list_copies: List<ListCopy> = [],  // In the order of To and Cc.
 }
 
@@ -47,7 +47,7 @@ pub fn Message.subject_of(self, route: Route) -> Text {
 }
 
 // The lines that end one copy's text, below the sender's.
-fn Message.footer_of(self, route: Route) -> List<Text> {
+pub fn Message.footer_of(self, route: Route) -> List<Text> {
   relayed = @list_copy(route) else return []
   if relayed.settings.footer.is_empty() { [] } else { ["", relayed.settings.footer] }
 }
@@ -114,8 +114,8 @@ pub fn copy_text(message: Message, route: Route, bcc: [Person], all: [Message]) 
     text.add("Content-Type: multipart/mixed;\n boundary=\"{boundary}\"\n\n")
     text.add("--{boundary}\n{text_part(current, current_route)}\n--{boundary}\n{attachment_head}")
     open_boundaries.push(boundary)
-    current = all[Int(attached)]
-    current_route = :direct
+    current = all[Int(attached.message)]
+    current_route = attached.route
   }
 
   text.add(head(current, current_route, all) + text_part(current, current_route))
@@ -131,7 +131,7 @@ fn head(message: Message, route: Route, all: [Message]) -> Text {
   }
 
   var answered = List<Text>()
-  if message.reply_headers.in_reply_to is some(id) { answered.push(bracketed_id(all[Int(id)])) }
+  if message.reply_headers.in_reply_to is some(id) { answered.push(bracketed_id(id, all)) }
 
   [
     headers.field("From", headers.address_words([message.sender])),
@@ -141,10 +141,7 @@ fn head(message: Message, route: Route, all: [Message]) -> Text {
     headers.field("Date", [headers.date(message.sent_at, message.sender.zone)]),
     headers.field("Message-ID", ["<{message.id_of(route)}>"]),
     headers.field("In-Reply-To", answered),
-    headers.field(
-      "References",
-      message.reply_headers.references.map(id => bracketed_id(all[Int(id)])),
-    ),
+    headers.field("References", message.reply_headers.references.map(id => bracketed_id(id, all))),
     headers.field("X-Mailer", headers.text_words(message.mailer)),
     if message.list_copy(route) is some(relayed) { list_fields(relayed.settings) } else { "" },
     "MIME-Version: 1.0\n",
@@ -156,7 +153,7 @@ fn list_fields(list: MailingList) -> Text {
   headers.field("Reply-To", headers.address_words(reply_to)) + headers.list_fields(list.contact)
 }
 
-fn bracketed_id(message: Message) -> Text { "<{message.id}>" }
+fn bracketed_id(id: CopyId, all: [Message]) -> Text { "<{all[Int(id.message)].id_of(id.route)}>" }
 
 fn text_part(message: Message, route: Route) -> Text {
   footer = message.footer_of(route)

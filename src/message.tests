@@ -1,7 +1,10 @@
 import extra/mime
+import ./post { MessageId }
 
 const ann = Person { handle: "ann", name: "Ann Lee", address: "ann@lee.example", zone: 60 }
 const bob = Person { handle: "bob", name: "Bob", address: "bob@example.com" }
+
+fn direct(number: Size) -> CopyId { CopyId { message: MessageId(number) } }
 
 fn lunch() -> Message {
   Message {
@@ -54,8 +57,8 @@ test "an id has the time, a hash of the contents and the sender's domain" {
 }
 
 test "an attached message is whole, with its own attachment and no blind copies" {
-  inner = Message { ..lunch(), id: "2@lee.example", lines: ["See."], attachment: MessageId(0) }
-  outer = Message { ..lunch(), id: "3@lee.example", lines: ["Look."], attachment: MessageId(1) }
+  inner = Message { ..lunch(), id: "2@lee.example", lines: ["See."], attachment: direct(0) }
+  outer = Message { ..lunch(), id: "3@lee.example", lines: ["Look."], attachment: direct(1) }
   all = [lunch(), inner, outer]
 
   (part, errors) = mime.parse(copy_text(outer, :direct, [bob], all), mime.Limits {})
@@ -65,10 +68,7 @@ test "an attached message is whole, with its own attachment and no blind copies"
 
 test "reply headers name messages by their ids" {
   all = [lunch(), Message { ..lunch(), id: "2@lee.example" }]
-  reply_headers = ReplyHeaders {
-    in_reply_to: MessageId(1),
-    references: [MessageId(0), MessageId(1)],
-  }
+  reply_headers = ReplyHeaders { in_reply_to: direct(1), references: [direct(0), direct(1)] }
 
   expect copy_text(Message { ..lunch(), id: "3@lee.example", reply_headers }, :direct, [], all)
     .contains("\nIn-Reply-To: <2@lee.example>\nReferences: <1@lee.example> <2@lee.example>\n")
@@ -77,12 +77,7 @@ test "reply headers name messages by their ids" {
 test "a line that looks like a boundary doesn't end its part" {
   line = "--=_2" + each("", "--")
   inner = Message { ..lunch(), lines: ["Noon?", line] }
-  outer = Message {
-    ..lunch(),
-    id: "2@lee.example",
-    lines: ["See.", line],
-    attachment: MessageId(0),
-  }
+  outer = Message { ..lunch(), id: "2@lee.example", lines: ["See.", line], attachment: direct(0) }
 
   (part, errors) = mime.parse(copy_text(outer, :direct, [], [inner]), mime.Limits {})
   expect errors.is_empty() and part.body_parts("text/plain")[0].text_strict() == "See.\n{line}\n"
@@ -166,7 +161,7 @@ test "any footer ends the text, and leaves an attachment alone" {
   outer = Message {
     ..lunch_for(MailingList { ..busy_dev, footer }),
     id: "2@lee.example",
-    attachment: MessageId(0),
+    attachment: direct(0),
   }
 
   written = copy_text(outer, via_dev, [], [lunch()])

@@ -14,11 +14,17 @@ pub type MessageId = distinct Int where it >= 0
 
 pub type Relation = reply | follow_up | forward
 
-// Where a message truly came from, whatever its headers say.
-pub data Link { relation: Relation, parent: MessageId }
-
 // How a copy of a message came to a folder. The sender's own copy is a direct one.
 pub type Route = direct | via(ListId)
+
+// One version of a message, which is the same for everyone who gets it by that route.
+pub data CopyId { message: MessageId, route: Route = :direct }
+
+// Where a message truly came from, whatever its headers say. `route` is that of the parent's copy
+// that it was made from.
+pub data Link { relation: Relation, parent: MessageId, route: Route = :direct }
+
+pub fn Link.source(self) -> CopyId { CopyId { message: @parent, route: @route } }
 
 // The people and lists that every reader of a message can see.
 pub data Heading { sender: PersonId, to: List<Recipient> = [], cc: List<Recipient> = [] }
@@ -51,6 +57,7 @@ pub type Refusal =
   | not_the_sender
   | never_had
   | deleted
+  | no_such_copy
 
 // A list that a message went to, and its members at that time.
 type Mailing { list: ListId, members: Set<PersonId> }
@@ -135,11 +142,13 @@ spec fn is_held(envelope: Envelope, owner: PersonId) -> Bool {
   belongs_in(envelope, owner, :inbox) or belongs_in(envelope, owner, :sent)
 }
 
-spec fn may_answer(parent: Envelope, person: PersonId, relation: Relation) -> Bool {
-  match relation {
-    :reply => belongs_in(parent, person, :inbox)
-    :follow_up => belongs_in(parent, person, :sent)
-    :forward => is_held(parent, person)
+spec fn may_answer(parent: Envelope, person: PersonId, link: Link) -> Bool {
+  is_in_inbox = copy_belongs_in(parent, person, :inbox, link.route)
+  is_in_sent = copy_belongs_in(parent, person, :sent, link.route)
+  match link.relation {
+    :reply => is_in_inbox
+    :follow_up => is_in_sent
+    :forward => is_in_inbox or is_in_sent
   }
 }
 
@@ -269,12 +278,23 @@ pub fn Post.holds(self, owner: PersonId, message: MessageId) -> Bool {
   @envelopes.get(Int(message)) is some(envelope) and envelope.refusal_to_use(owner) is none
 }
 
-fn Envelope.refusal_to_answer(self, person: PersonId, relation: Relation) -> Refusal? {
-  match relation {
-    :reply if not @was_received_by(person) => :not_received
-    :follow_up if @heading.sender != person => :not_the_sender
-    else => @refusal_to_use(person)
+// The first way that a message reached a person, if any did.
+pub fn Post.first_route(self, person: PersonId, message: MessageId) -> Route? {
+  @envelopes[Int(message)].routes_to(person).first()
+}
+
+fn Envelope.refusal_to_answer(self, person: PersonId, link: Link) -> Refusal? {
+  is_in_inbox = @routes_to(person).has(link.route)
+  is_in_sent = @heading.sender == person and link.route is :direct
+  has_copy = match link.relation {
+    :reply if not @was_received_by(person) => return :not_received
+    :follow_up if @heading.sender != person => return :not_the_sender
+    :reply => is_in_inbox
+    :follow_up => is_in_sent
+    :forward => is_in_inbox or is_in_sent
   }
+
+  @refusal_to_use(person) else if has_copy { none } else { :no_such_copy }
 }
 
 // Delivers a message to everyone in `heading` and `bcc`, and to the members of the lists in
@@ -286,7 +306,7 @@ pub fn Post.send(edit self, heading: Heading, bcc: [PersonId], link: Link? = non
     == (heading.to.size + heading.cc.size + bcc.size > 0
       and (every person in bcc { not heading.shows(:person(person)) })
       and if link is some(known) {
-        may_answer((old @envelopes)[Int(known.parent)], heading.sender, known.relation)
+        may_answer((old @envelopes)[Int(known.parent)], heading.sender, known)
       })
 
   claim if succeeds {
@@ -311,7 +331,7 @@ pub fn Post.send(edit self, heading: Heading, bcc: [PersonId], link: Link? = non
 
   if link is some(known) {
     parent = @envelopes[Int(known.parent)]
-    if parent.refusal_to_answer(heading.sender, known.relation) is some(refusal) { fail refusal }
+    if parent.refusal_to_answer(heading.sender, known) is some(refusal) { fail refusal }
   }
 
   if heading.to.is_empty() and heading.cc.is_empty() and bcc.is_empty() {

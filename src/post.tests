@@ -14,8 +14,13 @@ fn after_one_message() -> Post {
   post
 }
 
-fn Post.answer(edit self, sender: PersonId, relation: Relation) -> MessageId {
-  @send(Heading { sender, to: [:person(dan)] }, [], Link { relation, parent: first })
+fn Post.answer(
+  edit self,
+  sender: PersonId,
+  relation: Relation,
+  route: Route = :direct,
+) -> MessageId {
+  @send(Heading { sender, to: [:person(dan)] }, [], Link { relation, parent: first, route })
 }
 
 test "only the sender's copy lists the blind copies" {
@@ -97,4 +102,17 @@ test "joining and leaving leave earlier mail alone" {
 
   _ = post.send(Heading { sender: ann, to: [:list(ops)] }, [])
   expect [cat, dan].map(person => post.holds(person, MessageId(1))) == [false, true]
+}
+
+test "an answer is made from a copy that its sender holds" {
+  var post = after_list_message()
+  expect [ann, bob, cat, dan].map(person => post.first_route(person, first))
+    == [:via(dev), :direct, :via(ops), none]
+
+  relation = each(Relation.reply, Relation.forward)
+  expect post.answer(cat, relation, each(Route.direct, Route.via(dev))) fails :no_such_copy
+  expect post.answer(ann, :reply, :direct) fails :no_such_copy
+  expect post.answer(ann, :follow_up, :via(dev)) fails :no_such_copy
+  expect post.answer(cat, relation, :via(ops)) == MessageId(1)
+  expect post.answer(ann, relation, :via(dev)) == MessageId(2)
 }

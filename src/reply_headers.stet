@@ -1,22 +1,23 @@
 // The In-Reply-To and References headers, and how much of them each mail program keeps.
 import ./habits { Habits }
-import ./post { Link, MessageId }
+import ./post { CopyId, Link }
 
-pub data ReplyHeaders { in_reply_to: MessageId? = none, references: List<MessageId> = [] }
+// Each entry stands for the Message-ID of one copy of an earlier message.
+pub data ReplyHeaders { in_reply_to: CopyId? = none, references: List<CopyId> = [] }
 
 // The earlier messages that these headers name, oldest first. As in RFC 5322, In-Reply-To stands in
 // for References if there are none.
-pub fn ReplyHeaders.ancestors(self) -> List<MessageId> {
+pub fn ReplyHeaders.ancestors(self) -> List<CopyId> {
   if @references.is_empty() and @in_reply_to is some(parent) { [parent] } else { @references }
 }
 
-pub spec fn ReplyHeaders.names(self, message: MessageId) -> Bool {
-  @in_reply_to == message or @references.has(message)
+pub spec fn ReplyHeaders.names(self, earlier: CopyId) -> Bool {
+  @in_reply_to == earlier or @references.has(earlier)
 }
 
 // Whether these headers are true of a child of `parent`. They may leave things out, but they never
 // name a wrong parent or make up an ancestor.
-pub spec fn ReplyHeaders.follow_from(self, parent: MessageId, of_parent: ReplyHeaders) -> Bool {
+pub spec fn ReplyHeaders.follow_from(self, parent: CopyId, of_parent: ReplyHeaders) -> Bool {
   (@in_reply_to is none or @in_reply_to == parent)
     and (@references.is_empty() or @references.last() == parent)
     and every named in @references { named == parent or of_parent.names(named) }
@@ -25,16 +26,16 @@ pub spec fn ReplyHeaders.follow_from(self, parent: MessageId, of_parent: ReplyHe
 // Whether these headers name only messages that are older than number `limit`, and list them
 // oldest first.
 pub spec fn ReplyHeaders.are_in_order_before(self, limit: Int) -> Bool {
-  (if @in_reply_to is some(parent) { Int(parent) < limit })
-    and (every named in @references { Int(named) < limit })
+  (if @in_reply_to is some(parent) { Int(parent.message) < limit })
+    and (every named in @references { Int(named.message) < limit })
     and every later, named in @references {
-      every earlier in 0..later { Int(@references[earlier]) < Int(named) }
+      every earlier in 0..later { Int(@references[earlier].message) < Int(named.message) }
     }
 }
 
 // The headers that a program writes, given those of the message that it answers or forwards.
 pub fn derived(link: Link, of_parent: ReplyHeaders, program: Habits) -> ReplyHeaders {
-  claim result.follow_from(link.parent, of_parent)
+  claim result.follow_from(link.source(), of_parent)
   claim if of_parent.are_in_order_before(Int(link.parent)) {
     result.are_in_order_before(Int(link.parent) + 1)
   }
@@ -46,15 +47,13 @@ pub fn derived(link: Link, of_parent: ReplyHeaders, program: Habits) -> ReplyHea
 
   if link.relation is :forward and not program.links_forwards { return ReplyHeaders {} }
   ancestors = of_parent.ancestors()
-  references: List<MessageId> = match program.references {
-    :full => ancestors + [link.parent]
-    :ends => ancestors.first_items(1) + [link.parent]
-    :parent => [link.parent]
+  parent = link.source()
+  references: List<CopyId> = match program.references {
+    :full => ancestors + [parent]
+    :ends => ancestors.first_items(1) + [parent]
+    :parent => [parent]
     :nothing => []
   }
 
-  ReplyHeaders {
-    in_reply_to: if program.writes_in_reply_to { link.parent } else { none },
-    references,
-  }
+  ReplyHeaders { in_reply_to: if program.writes_in_reply_to { parent } else { none }, references }
 }

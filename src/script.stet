@@ -37,8 +37,8 @@ pub type IdPolicy = keep | replace
 // A name on one of a list's `members` lines.
 pub data Member { handle: Text, line: Int }
 
-// The earlier message that a draft answers or forwards.
-pub data Source { relation: Relation, label: Text, is_to_all: Bool = false }
+// The earlier message that a draft answers or forwards. `via` is the list whose copy it uses.
+pub data Source { relation: Relation, label: Text, is_to_all: Bool = false, via: Text? = none }
 
 pub data Draft {
   label: Text? = none,
@@ -233,7 +233,18 @@ fn parse_clause(edit line: Words, edit draft: Draft) {
   } else if line.eat("subject") {
     if draft.subject is not none { fail line.mistake("this message already has a subject") }
     draft.subject = line.quoted("a subject")
+  } else if line.eat("via") {
+    draft.source = parse_via(edit line, draft.source)
   } else {
-    fail line.expected("'to', 'cc', 'bcc' or 'subject'")
+    fail line.expected("'to', 'cc', 'bcc', 'subject' or 'via'")
   }
+}
+
+fn parse_via(edit line: Words, source: Source?) -> Source {
+  if source is some(known) and known.relation is :reply | :forward {
+    if known.via is not none { fail line.mistake("this message already has a 'via'") }
+    return Source { ..known, via: read_name(edit line, "a mailing list") }
+  }
+
+  fail line.mistake("only a reply or a forward can have 'via'")
 }

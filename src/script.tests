@@ -48,7 +48,7 @@ test "a mistake says what was expected" {
     == "1: expected a subject in double quotes, but found 'Lunch'"
   expect mistake_in("ann replies a") == "1: expected 'to', but found 'a'"
   expect mistake_in("ann forwards a to bob cat")
-    == "1: expected 'to', 'cc', 'bcc' or 'subject', but found 'cat'"
+    == "1: expected 'to', 'cc', 'bcc', 'subject' or 'via', but found 'cat'"
   expect mistake_in("ann deletes a\n  text") == "2: the statement above takes no indented lines"
   expect mistake_in("x: ann deletes a") == "1: only a message can have a label"
   expect mistake_in("person wait") == "1: 'wait' is a keyword, so it can't be a person"
@@ -104,4 +104,16 @@ test "a list's settings" {
     "mailing-list dev\n  "
       + each("tag dev", "footer", "reply-to all", "message-id no", "quote above")
   ) fails Mistake { line: 2, .. }
+}
+
+test "only a reply or a forward picks a list's copy" {
+  expect source_of("bob replies all to a cc cat via dev")
+    == Source { relation: :reply, label: "a", is_to_all: true, via: "dev" }
+  expect source_of("bob forwards a via dev to cat")
+    == Source { relation: :forward, label: "a", via: "dev" }
+  expect mistake_in(each("ann sends \"x\" to dev", "ann follows up a") + " via dev")
+    == "1: only a reply or a forward can have 'via'"
+  expect mistake_in(each("ann deletes a", "ann joins dev") + " via dev")
+    == "1: expected the end of the line, but found 'via'"
+  expect mistake_in("bob replies to a via dev via ops") == "1: this message already has a 'via'"
 }

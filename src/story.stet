@@ -6,7 +6,9 @@ import ./addressing { Named }
 import ./compose
 import ./habits { Habits }
 import ./message { Message }
-import ./post { Folder, Heading, Link, ListId, MessageId, PersonId, Post, Recipient, Refusal }
+import ./post {
+  CopyId, Folder, Heading, Link, ListId, MessageId, PersonId, Post, Recipient, Refusal, Route,
+}
 import ./reply_headers { ReplyHeaders }
 import ./script { Draft, MailingList, Member, Person, Source, Statement }
 import ./words { Line, Mistake }
@@ -277,12 +279,31 @@ fn Story.find_named(self, draft: Draft) -> Named {
   }
 }
 
+// Finds the message that a draft comes from, and picks one of the sender's copies of it.
+fn Story.find_link(self, sender: PersonId, source: Source) -> Link {
+  parent = @find_message(source.label)
+  route: Route = if source.relation is :follow_up {
+    :direct
+  } else if source.via is some(list) {
+    :via(@find_list(list))
+  } else {
+    @post.first_route(sender, parent) else :direct  // The copy in Sent, if there's none in Inbox.
+  }
+
+  Link { relation: source.relation, parent, route }
+}
+
+// The Reply-To of a copy that came by this route.
+fn Story.reply_to(self, route: Route) -> Recipient? {
+  if route is :via(list) and @lists[Int(list)].reply_to is :list { :list(list) } else { none }
+}
+
 // Who the sender's program addresses a message to, before the script adds anyone.
-fn Story.filled_in(self, sender: PersonId, source: Source?) -> Heading {
-  some(known) = source else return Heading { sender }
-  original = @post.heading(@find_message(known.label))
+fn Story.filled_in(self, sender: PersonId, link: Link?, is_to_all: Bool) -> Heading {
+  some(known) = link else return Heading { sender }
+  original = @post.heading(known.parent)
   match known.relation {
-    :reply => addressing.for_reply(original, sender, known.is_to_all)
+    :reply => addressing.for_reply(original, sender, is_to_all, @reply_to(known.route))
     :follow_up => Heading { ..original, sender }
     :forward => Heading { sender }
   }
@@ -302,12 +323,10 @@ fn Story.send(edit self, draft: Draft) {
   }
 
   named = @find_named(draft)
-  heading = addressing.with_named(@filled_in(@find_person(draft.sender), draft.source), named)
-  link: Link? = if draft.source is some(source) {
-    Link { relation: source.relation, parent: @find_message(source.label) }
-  } else {
-    none
-  }
+  sender = @find_person(draft.sender)
+  link: Link? = if draft.source is some(source) { @find_link(sender, source) } else { none }
+  is_to_all = draft.source?.is_to_all else false
+  heading = addressing.with_named(@filled_in(sender, link, is_to_all), named)
 
   window = compose.Window {
     sent_at,
@@ -339,6 +358,7 @@ fn explain(refusal: Refusal, handle: Str, label: Str) -> Problem {
     :not_the_sender => "{handle} didn't send {label}, so can't follow it up"
     :never_had => "{handle} never sent or received {label}"
     :deleted => "{handle} has already deleted {label}"
+    :no_such_copy => "{handle} has no copy of {label} from that list"
   }
 
   Problem { message }

@@ -100,7 +100,7 @@ test "an inline forward passes on an attachment, and a reply doesn't" {
       cat replies to c
       """
   )
-  expect story.messages.map(sent => sent.attachment)
+  expect story.messages.map(sent => sent.attachment?.message)
     == [none, none, MessageId(1), MessageId(1), none]
 }
 
@@ -200,4 +200,56 @@ test "a tag is added after the sender's subject limit, and each list gives its o
 
   ids = sent.list_copies.map(relayed => sent.id_of(:via(relayed.list)))
   expect Set.of(ids).size == 3 and ids[2] == sent.id
+}
+
+const two_lists = cast + """
+  person eve uses mutt
+  mailing-list dev
+    members ann, bob, cat, eve
+    tag "[dev]"
+    reply-to list
+  mailing-list ops
+    members cat, eve
+    tag "[ops]"
+  a: ann sends "Lunch" to ops cc dev, bob
+
+  """
+
+fn last_message(script_text: Str) -> Message {
+  play(script_text).messages.last() else panic("the script sends something")
+}
+
+// The subject and the recipients of one more message.
+fn answer_to_lists(line: Str) -> Text {
+  "{last_message(two_lists + line).subject} -> {last_recipients(two_lists + line)}"
+}
+
+test answer_to_lists {
+  "bob replies to a"                                   => "Re: Lunch -> ann / "
+  "bob replies to a via dev"                           => "Re: [dev] Lunch -> dev / "
+  "bob replies all to a via dev"                       => "Re: [dev] Lunch -> dev / ops"
+  "cat replies all to a"                               => "Re: [ops] Lunch -> ann / ops dev bob"
+  "ann replies to a"                                   => "Re: [dev] Lunch -> dev / "
+  "ann forwards a to dan"                              => "Fwd: [dev] Lunch -> dan / "
+  "ann follows up a"                                   => "Re: Lunch -> ops / dev bob"
+  "cat leaves dev\ncat replies to a via dev"           => "Re: [dev] Lunch -> dev / "
+  "b: dan sends \"Tea\" to dev\ndan forwards b to bob" => "Fwd: Tea -> bob / "
+}
+
+test "the copy that's attached is passed on by an inline forward" {
+  expect last_message(
+    two_lists + "b: eve forwards a via dev to dan\ndan forwards b to bob"
+  ).attachment == CopyId { message: MessageId(0), route: :via(ListId(0)) }
+}
+
+test "'via' needs a copy from that list" {
+  posted = "b: ann sends \"x\" to dev cc cat\ncat joins dev\n"
+  expect mistake_after_list(
+    posted + each("cat replies to b via dev", "cat forwards b via dev to ann")
+  ) == "10: cat has no copy of b from that list"
+  expect mistake_after_list("bob replies to a via dev") == "8: bob has no copy of a from that list"
+  expect mistake_after_list("bob replies to a via ann")
+    == "8: there's no 'mailing-list ann' above this line"
+  expect mistake_after_list(posted + "bob deletes b\nbob replies to b via dev")
+    == "11: bob has already deleted b"
 }

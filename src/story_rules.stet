@@ -39,17 +39,17 @@ spec fn are_same_people(listed: [Person], ids: [PersonId], people: [Person]) -> 
 spec fn agree_with_link(headers: ReplyHeaders, link: Link?, messages: [Message]) -> Bool {
   some(known) = link else return headers.in_reply_to is none and headers.references.is_empty()
   messages.get(Int(known.parent)) is some(parent)
-    and headers.follow_from(known.parent, parent.reply_headers)
+    and headers.follow_from(known.source(), parent.reply_headers)
 }
 
 // Every message that another's headers name is truly its ancestor.
-pub proof fn headers_name_only_ancestors(played: Story, id: MessageId, named: MessageId) {
+pub proof fn headers_name_only_ancestors(played: Story, id: MessageId, named: CopyId) {
   require Int(id) < played.messages.size and played.messages[Int(id)].reply_headers.names(named)
   decreases Int(id)
 
-  claim played.post.is_ancestor(named, id)
+  claim played.post.is_ancestor(named.message, id)
 
-  if played.post.link(id) is some(link) and named != link.parent {
+  if played.post.link(id) is some(link) and named != link.source() {
     headers_name_only_ancestors(played, link.parent, named)
   }
 }
@@ -63,7 +63,7 @@ spec fn is_sending(before: Story, after: Story, draft: Draft) -> Bool {
     and before.messages.is_prefix_of(after.messages)
     and before.labels.is_prefix_of(after.labels)
     and (draft.label is none or after.labels.last() == draft.label)
-    and is_link_from(after.post.link(id), draft.source, before.labels)
+    and is_link_from(after.post.link(id), draft, before)
     and (every at, list in after.lists {
       is_shown_as(after, id, draft, :list(ListId(at)), list.contact.handle)
     })
@@ -73,11 +73,28 @@ spec fn is_sending(before: Story, after: Story, draft: Draft) -> Bool {
     }
 }
 
-spec fn is_link_from(link: Link?, source: Source?, labels: [Text]) -> Bool {
-  some(named) = source else return link is none
+spec fn is_link_from(link: Link?, draft: Draft, before: Story) -> Bool {
+  some(named) = draft.source else return link is none
   link is some(known)
     and known.relation == named.relation
-    and labels.get(Int(known.parent)) == named.label
+    and before.labels.get(Int(known.parent)) == named.label
+    and before.by_handle.get(draft.sender) is some(:person(sender))
+    and is_copy_chosen(known, named.via, sender, before)
+}
+
+// Whether an answer is made from a copy that its sender holds, and that `via` allows.
+spec fn is_copy_chosen(link: Link, via: Text?, sender: PersonId, before: Story) -> Bool {
+  is_in_inbox = before.post.has_copy_in(sender, :inbox, link.parent, link.route)
+  is_in_sent = before.post.has_copy_in(sender, :sent, link.parent, link.route)
+  if link.relation is :follow_up { return is_in_sent }
+  if via is some(handle) {
+    return is_in_inbox
+      and link.route is :via(list)
+      and before.lists.get(Int(list))?.contact.handle == handle
+  }
+
+  if before.post.has_copy_in(sender, :inbox, link.parent, :direct) { return link.route is :direct }
+  if before.post.has_in(sender, :inbox, link.parent) { is_in_inbox } else { is_in_sent }
 }
 
 // Whether one person or list is in To and in Cc just as `draft` says.
@@ -95,7 +112,12 @@ spec fn is_shown_as(
     original = after.post.heading(link.parent)
     match source.relation {
       :reply => {
-        is_in_to = who == :person(original.sender)
+        is_in_to = if link.route is :via(list) and after.lists.get(Int(list))?.reply_to == :list {
+          who == :list(list)
+        } else {
+          who == :person(original.sender)
+        }
+
         is_in_cc = source.is_to_all
           and not is_in_to
           and handle != draft.sender
