@@ -1,10 +1,11 @@
 // Judges which true links can be recovered from the headers in one person's mailbox.
-import ./post { CopyId, Link, MessageId, PersonId }
+import ./post { CopyId, Link, MessageId, PersonId, Route }
 import ./reply_headers { ReplyHeaders }
 import ./story { Story }
 
 pub type Verdict =
-  | recoverable      // The headers name the parent, and the mailbox holds it.
+  | recoverable      // The headers name the parent, by an id that the mailbox holds.
+  | id_changed       // The headers name the parent, but the mailbox holds it only under other ids.
   | parent_missing   // The headers name the parent, but it was deleted or never came here.
   | headers_dropped  // The sender's program didn't name the parent.
 
@@ -12,7 +13,7 @@ pub data Finding {
   message: MessageId,
   link: Link,
   verdict: Verdict,
-  // If the parent is missing, the newest message that the headers name and the mailbox holds.
+  // If the parent's id isn't here, the newest message that the headers name by an id that is.
   nearest_ancestor: MessageId? = none,
 }
 
@@ -22,13 +23,26 @@ spec fn names_parent(headers: ReplyHeaders, parent: CopyId) -> Bool {
     or (headers.references.size > 0 and headers.references[headers.references.size - 1] == parent)
 }
 
+// Whether a mailbox has a copy of a message with the very Message-ID that `named` has.
+spec fn has_id(played: Story, owner: PersonId, named: CopyId) -> Bool {
+  played.messages.get(Int(named.message)) is some(sent) and any route: Route {
+    played.post.holds_copy(owner, named.message, route)
+      and sent.id_of(route) == sent.id_of(named.route)
+  }
+}
+
 // The spec's rule for a link: it's recoverable only when this mailbox contains the evidence.
 spec fn is_judged_rightly(played: Story, owner: PersonId, found: Finding) -> Bool {
   some(sent) = played.messages.get(Int(found.message)) else return false
   is_named = names_parent(sent.reply_headers, found.link.source())
   is_here = played.post.holds(owner, found.link.parent)
+  is_id_here = has_id(played, owner, found.link.source())
   match found.verdict {
-    :recoverable => is_named and is_here and found.nearest_ancestor is none
+    :recoverable => is_named and is_id_here and found.nearest_ancestor is none
+    :id_changed => is_named
+      and is_here
+      and not is_id_here
+      and is_newest_held(played, owner, sent.reply_headers, found.nearest_ancestor)
     :parent_missing => is_named
       and not is_here
       and is_newest_held(played, owner, sent.reply_headers, found.nearest_ancestor)
@@ -38,7 +52,7 @@ spec fn is_judged_rightly(played: Story, owner: PersonId, found: Finding) -> Boo
   }
 }
 
-// Whether `newest` is the newest message that the headers name and the mailbox holds, if any.
+// Whether `newest` is the newest message that the headers name by an id that is here, if any.
 spec fn is_newest_held(
   played: Story,
   owner: PersonId,
@@ -46,10 +60,10 @@ spec fn is_newest_held(
   newest: MessageId?,
 ) -> Bool {
   (if newest is some(id) {
-    any named in headers.references { named.message == id and played.post.holds(owner, id) }
+    any named in headers.references { named.message == id and has_id(played, owner, named) }
   })
     and every other: CopyId {
-      if headers.names(other) and played.post.holds(owner, other.message) {
+      if headers.names(other) and has_id(played, owner, other) {
         newest is some(id) and Int(other.message) <= Int(id)
       }
     }
@@ -101,34 +115,64 @@ fn judge(played: Story, owner: PersonId, id: MessageId, link: Link) -> Finding {
     return Finding { message: id, link, verdict: :headers_dropped }
   }
 
-  if played.post.holds(owner, link.parent) {
+  if holds_id(played, owner, link.source()) {
     return Finding { message: id, link, verdict: :recoverable }
   }
 
-  nearest = headers.references.last_where(named => played.post.holds(owner, named.message))
-  proof if nearest is some(named) { story.headers_name_only_ancestors(played, id, named) }
-  Finding { message: id, link, verdict: :parent_missing, nearest_ancestor: nearest?.message }
-}
-
-// Groups a mailbox's messages as far as their headers allow. Two messages that name the same
-// missing one are in one thread. The threads, and the messages in each, are oldest first.
-pub fn header_threads(played: Story, owner: PersonId) -> List<List<MessageId>> {
-  var held = List<MessageId>(), groups = Groups {}
-  for at, sent in played.messages {
-    if not played.post.holds(owner, MessageId(at)) { continue }
-    held.push(MessageId(at))
-    for named in sent.reply_headers.ancestors() { groups.join(MessageId(at), named.message) }
+  verdict: Verdict = if played.post.holds(owner, link.parent) {
+    :id_changed
+  } else {
+    :parent_missing
   }
 
-  var threads = Map<MessageId, List<MessageId>>()
-  for id in held { threads.get_or_insert(groups.leader(id), []).push(id) }
+  nearest = headers.references.last_where(named => holds_id(played, owner, named))
+  proof if nearest is some(named) { story.headers_name_only_ancestors(played, id, named) }
+  Finding { message: id, link, verdict, nearest_ancestor: nearest?.message }
+}
+
+fn holds_id(played: Story, owner: PersonId, named: CopyId) -> Bool {
+  claim result == has_id(played, owner, named)
+
+  sent = played.message(named.message)
+  played.post.routes_held(owner, named.message)
+    .any(route => sent.id_of(route) == sent.id_of(named.route))
+}
+
+// Groups a mailbox's copies as far as their headers allow. Two copies that name the same missing id
+// are in one thread, and a message is in each thread that has a copy of it. The threads, and the
+// messages in each, are oldest first.
+pub fn header_threads(played: Story, owner: PersonId) -> List<List<MessageId>> {
+  var held = List<CopyId>(), groups = Groups {}
+  for at, sent in played.messages {
+    for route in played.post.routes_held(owner, MessageId(at)) {
+      id = id_source(played, CopyId { message: MessageId(at), route })
+      held.push(id)
+      for named in sent.reply_headers.ancestors() { groups.join(id, id_source(played, named)) }
+    }
+  }
+
+  var threads = Map<CopyId, List<MessageId>>()
+  for id in held {
+    edit thread = threads.get_or_insert(groups.leader(id), [])
+    if thread.last() != id.message { thread.push(id.message) }
+  }
+
   threads.values()
 }
 
-// Disjoint sets of messages. A message with no entry leads its own.
-type Groups { toward_leader: Map<MessageId, MessageId> = Map() }
+// The copy that this one's Message-ID was made for, which is the same for all that share that id.
+fn id_source(played: Story, held: CopyId) -> CopyId {
+  if played.message(held.message).has_own_id(held.route) {
+    held
+  } else {
+    CopyId { message: held.message }
+  }
+}
 
-fn Groups.leader(edit self, member: MessageId) -> MessageId {
+// Disjoint sets of copies. A copy with no entry leads its own.
+type Groups { toward_leader: Map<CopyId, CopyId> = Map() }
+
+fn Groups.leader(edit self, member: CopyId) -> CopyId {
   var current = member
   while @toward_leader.get(current) is some(next) {
     after_next = @toward_leader.get(next) else next
@@ -139,7 +183,7 @@ fn Groups.leader(edit self, member: MessageId) -> MessageId {
   current
 }
 
-fn Groups.join(edit self, a: MessageId, b: MessageId) {
+fn Groups.join(edit self, a: CopyId, b: CopyId) {
   (leader_of_a, leader_of_b) = (@leader(a), @leader(b))
   if leader_of_a != leader_of_b { @toward_leader[leader_of_a] = leader_of_b }
 }

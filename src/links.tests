@@ -50,3 +50,58 @@ test "replies to one missing message share a thread" {
   expect verdicts(script, ann) == [(:parent_missing, none), (:parent_missing, none)]
   expect threads(script, ann) == "de"
 }
+
+const bob = PersonId(1)
+
+// Ann has written to a list that replaces ids.
+fn posted_to(members: Str) -> Text {
+  """
+    person ann
+    person bob
+    person cat uses old-phone
+    mailing-list dev
+      members {members}
+      message-id replace
+    a: ann sends "Lunch" to dev
+
+    """
+}
+
+const two_answers = "b: bob replies all to a\nc: ann follows up a\n"
+
+test "a parent that's here only under another id is no evidence" {
+  script = posted_to("bob, cat") + two_answers
+  expect verdicts(script, ann) == [(:id_changed, none), (:recoverable, none)]
+  expect verdicts(script, each(bob, cat)) == [(:recoverable, none), (:id_changed, none)]
+  expect threads(script, ann) == "ac b" and threads(script, each(bob, cat)) == "ab c"
+}
+
+test "a message with two ids is in two threads, and the one from Sent is first" {
+  script = posted_to("ann, bob, cat") + two_answers
+  expect verdicts(script, ann) == [(:recoverable, none), (:recoverable, none)]
+  expect threads(script, ann) == "ac ab"
+}
+
+test "a list that keeps ids leaves one thread" {
+  script = posted_to(each("bob", "ann, bob")).replace("replace", "keep") + two_answers
+  expect verdicts(script, each(ann, bob)) == [(:recoverable, none), (:recoverable, none)]
+  expect threads(script, each(ann, bob)) == "abc"
+}
+
+test "the nearest ancestor is one whose id is here" {
+  // d's headers name Ann's own ids for a and c, and Bob has only the list's.
+  script = posted_to("bob") + "c: ann follows up a\nd: ann follows up c\n"
+  expect verdicts(script, bob) == [(:id_changed, none), (:id_changed, none)]
+  expect verdicts(script + "bob deletes c", bob) == [(:parent_missing, none)]
+
+  // Now he has Ann's id for a too.
+  with_direct = script.replace("to dev", "to dev bcc bob")
+  expect verdicts(with_direct, bob)[1] == (:id_changed, MessageId(0))
+  expect verdicts(with_direct + "bob deletes c", bob) == [(:parent_missing, MessageId(0))]
+}
+
+test "with no reply headers, each id of a message begins its own thread" {
+  script = posted_to("bob, cat") + "b: cat replies all to a"
+  expect verdicts(script, cat) == [(:headers_dropped, none)]
+  expect threads(script, cat) == "a b b"
+}

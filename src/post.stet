@@ -193,6 +193,10 @@ pub spec fn Post.has_copy_in(
   @envelopes.get(Int(message)) is some(envelope) and copy_belongs_in(envelope, owner, folder, route)
 }
 
+pub spec fn Post.holds_copy(self, owner: PersonId, message: MessageId, route: Route) -> Bool {
+  @has_copy_in(owner, :inbox, message, route) or @has_copy_in(owner, :sent, message, route)
+}
+
 pub spec fn Post.has_blind_copy(self, person: PersonId, message: MessageId) -> Bool {
   @envelopes.get(Int(message)) is some(envelope) and envelope.bcc.has(person)
 }
@@ -276,6 +280,17 @@ pub fn Post.holds(self, owner: PersonId, message: MessageId) -> Bool {
   claim result == (Int(message) < @envelopes.size and is_held(@envelopes[Int(message)], owner))
 
   @envelopes.get(Int(message)) is some(envelope) and envelope.refusal_to_use(owner) is none
+}
+
+// The routes of a person's copies of a message, with the one in Sent first.
+pub fn Post.routes_held(self, owner: PersonId, message: MessageId) -> List<Route> {
+  claim every route: Route { result.has(route) == @holds_copy(owner, message, route) }
+
+  if not @holds(owner, message) { return [] }
+  envelope = @envelopes[Int(message)]
+  var routes = envelope.routes_to(owner)
+  if envelope.heading.sender == owner { routes.insert(0, :direct) }
+  routes
 }
 
 // The first way that a message reached a person, if any did.

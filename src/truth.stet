@@ -176,11 +176,13 @@ fn Mailbox.links_note(self) -> Text {
 }
 
 fn JudgedLink.explanation(self) -> Text {
-  match (@verdict, @nearest_ancestor) {
-    (:recoverable, _) => "recoverable"
-    (:headers_dropped, _) => "lost: the headers don't name {@parent}"
-    (:parent_missing, none) => "lost: {@parent} isn't in this mailbox"
-    (:parent_missing, some(ancestor)) =>
-      "lost: {@parent} isn't in this mailbox, but the headers lead back to {ancestor}"
+  reason: Text = match @verdict {
+    :recoverable => "recoverable"
+    :headers_dropped => "lost: the headers don't name {@parent}"
+    :parent_missing => "lost: {@parent} isn't in this mailbox"
+    :id_changed => "lost: a list changed the id, so {@parent} is here only under another Message-ID"
   }
+
+  ancestor = @nearest_ancestor else return reason
+  "{reason}, but the headers lead back to {ancestor}"
 }

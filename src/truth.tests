@@ -48,3 +48,24 @@ test "the JSON has the same answers" {
       + `{"message":"late","parent":"c","verdict":"headers_dropped","nearest_ancestor":null}],`
       + `"header_threads":[["a","c"],["late"]]}`
 }
+
+const with_list = """
+  person ann
+  mailing-list dev
+    tag "[dev]"
+    message-id replace
+  person bob
+  bob joins dev
+  a: ann sends "Lunch" to dev cc bob
+  b: ann follows up a subject "Dinner"
+  """
+
+test "the note explains a changed id" {
+  played = story.play(with_list + "\nc: bob replies all to b via dev")
+  expect of(played).links_note().starts_with("""
+    ann: 1 of 2 links recoverable
+      b -> a  recoverable
+      c -> b  lost: a list changed the id, so b is here only under another Message-ID, but the headers lead back to a
+      threads by headers: (a b c)
+    """)
+}
