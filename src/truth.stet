@@ -4,7 +4,7 @@ import json { Json }
 import time
 import unicode
 import ./links { Finding, Verdict }
-import ./post { Folder, MessageId, PersonId, Relation }
+import ./post { Folder, MessageId, PersonId, Relation, Route }
 import ./story { Story }
 import ./trees { Node }
 
@@ -27,16 +27,21 @@ pub data Mailbox {
   person: Text,
   address: Text,
   inbox: List<Text>,
+  inbox_copies: List<StoredCopy>,
   sent: List<Text>,
   links: List<JudgedLink>,
   header_threads: List<List<Text>>,
 }
+
+// `list` is none for a direct copy.
+pub data StoredCopy { label: Text, list: Text?, message_id: Text, subject: Text }
 
 pub data JudgedLink { message: Text, parent: Text, verdict: Verdict, nearest_ancestor: Text? }
 
 pub Truth is Json
 pub Mailbox is Json
 pub Entry is Json { writes_null = true }
+pub StoredCopy is Json { writes_null = true }
 pub JudgedLink is Json { writes_null = true }
 
 // Whether `written` has this message's label, sender, date and subject, and its true link.
@@ -133,6 +138,8 @@ fn mailbox(played: Story, owner: PersonId) -> Mailbox {
     person: played.person(owner).handle,
     address: played.person(owner).address,
     inbox: labels_in(played, owner, :inbox),
+    inbox_copies: played.post.holdings(owner, :inbox)
+      .flat_map(held => held.routes.map(route => stored_copy(played, held.message, route))),
     sent: labels_in(played, owner, :sent),
     links: links.findings(played, owner).map(found => judged(played, found)),
     header_threads: links.header_threads(played, owner)
@@ -144,6 +151,16 @@ fn labels_in(played: Story, owner: PersonId, folder: Folder) -> List<Text> {
   claim lists_folder(result, played, owner, folder)
 
   played.post.holdings(owner, folder).map(held => copy played.label(held.message))
+}
+
+fn stored_copy(played: Story, id: MessageId, route: Route) -> StoredCopy {
+  sent = played.message(id)
+  StoredCopy {
+    label: played.label(id),
+    list: if route is :via(list) { played.lists[Int(list)].contact.handle } else { none },
+    message_id: "<{sent.id_of(route)}>",
+    subject: sent.subject_of(route),
+  }
 }
 
 fn judged(played: Story, found: Finding) -> JudgedLink {

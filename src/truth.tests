@@ -43,7 +43,10 @@ test "the JSON has the same answers" {
       + `>","sender":"cat",`
       + `"date":"2024-01-08T09:05:00Z","subject":"Re: Lunch","parent":"a","relation":"reply"}`
   expect json.encode(written.root().decode<Truth>().mailboxes[0])
-    == `{"person":"ann","address":"ann@example.com","inbox":["late"],"sent":["a","c"],"links":[`
+    == `{"person":"ann","address":"ann@example.com","inbox":["late"],"inbox_copies":[`
+      + `{"label":"late","list":null,"message_id":"<`
+      + played.messages[3].id
+      + `>","subject":"Re: Re: Lunch"}],"sent":["a","c"],"links":[`
       + `{"message":"c","parent":"b","verdict":"parent_missing","nearest_ancestor":"a"},`
       + `{"message":"late","parent":"c","verdict":"headers_dropped","nearest_ancestor":null}],`
       + `"header_threads":[["a","c"],["late"]]}`
@@ -68,4 +71,15 @@ test "the note explains a changed id" {
       c -> b  lost: a list changed the id, so b is here only under another Message-ID, but the headers lead back to a
       threads by headers: (a b c)
     """)
+}
+
+test "the inbox has each label once, and inbox_copies has each copy" {
+  answers = of(story.play(with_list))
+  (copies, sent) = (answers.mailboxes[1].inbox_copies, answers.conversations[0].messages)
+  expect answers.mailboxes.map(held => held.inbox) == [[], ["a", "b"]]
+  expect copies.map(one => "{one.label} {one.list else "direct"} {one.subject}")
+    == ["a direct Lunch", "a dev [dev] Lunch", "b direct Dinner", "b dev [dev] Dinner"]
+  expect copies.map(one => sent.any(entry => entry.message_id == one.message_id))
+    == [true, false, true, false]
+  expect sent.map(entry => entry.subject) == ["Lunch", "Dinner"]
 }
