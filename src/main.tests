@@ -1,6 +1,9 @@
 // These tests run the real main on a simulated machine.
+import json
 import extra/mbox
+import extra/mime
 import server/scenarios { CommandResult, check_all_or_nothing, read_file, run_command, write_file }
+import ./truth { Mailbox, Truth }
 
 const lunch = """
   person ann
@@ -99,4 +102,162 @@ test "a missing script, and a folder that's in use" with scenarios {
 
 test "whatever fails, the folder is whole or absent" with scenarios {
   with_tool(() => check_all_or_nothing("lunch out"))
+}
+
+const three_people = "person ann\nperson bob\nperson cat\n"
+
+// Plays a script into out/, and returns each mailbox's answers.
+fn play_script(script: Str, options: Str = "") -> List<Mailbox> {
+  write_file("s.mail", script)
+  expect run_command("s.mail out {options}") == CommandResult {}
+  written = read_file("out/truth.json") else panic("truth.json is missing")
+  json.decode<Truth>(written).mailboxes
+}
+
+fn header(text: Str, name: Str) -> Text { mime.Headers.parse(text).get_text(name) else "" }
+
+fn Mailbox.verdicts(self) -> Text {
+  @links.map(link => "{link.message} {link.verdict.name}").join(", ")
+}
+
+fn Mailbox.threads(self) -> Text {
+  @header_threads.map(thread => "({thread.join(" ")})").join(" ")
+}
+
+test "a list with a tag, a footer and Reply-To, whose members come and go" with scenarios {
+  with_tool(() => {
+    answers = play_script(
+      three_people + """
+        mailing-list dev "Developers" <dev@lists.example>
+          members ann, bob
+          tag "[dev]"
+          footer "Sent through dev"
+          reply-to list
+        plan: ann sends "Lunch" to dev
+          Friday?
+        cat joins dev
+        yes: bob replies to plan
+          Yes.
+        bob leaves dev
+        too: cat replies to yes
+          Me too.
+        """
+    )
+    expect answers.map(held => held.inbox.join(" ")) == ["plan yes too", "plan yes", "yes too"]
+    expect answers[2].verdicts() == "yes parent_missing, too recoverable"
+
+    inbox = messages_in("ann/Inbox")
+    expect messages_in("bob/Inbox") == inbox[..2] and messages_in("cat/Inbox") == inbox[1..]
+    expect header(messages_in("ann/Sent")[0], "Subject") == "Lunch"
+    expect inbox.map(text => header(text, "Subject"))
+      == ["[dev] Lunch", "Re: [dev] Lunch", "Re: [dev] Lunch"]
+    expect inbox[1].ends_with("\n> Friday?\n>\n> Sent through dev\n\nSent through dev\n")
+    for text in inbox {
+      expect header(text, "List-Id") == "Developers <dev.lists.example>"
+      expect header(text, "To") == "Developers <dev@lists.example>" and header(text, "Cc") == ""
+    }
+  })
+}
+
+// The files in the inbox of a person's Maildir, in the order of their names.
+fn maildir_of(person: Str) -> List<Text> {
+  var paths = List<Text>()
+  scenarios.main_host().edit_disk(disk => {
+    paths = disk.files.keys().filter(path => path.contains("out/mailboxes/{person}/cur/"))
+  })
+
+  paths.sorted().map(path => read_file(path) else panic("{path} was listed"))
+}
+
+test "a message that comes directly and from two lists" with scenarios {
+  with_tool(() => {
+    script = three_people.replace("bob", "bob uses mutt") + """
+      mailing-list dev
+        members bob
+        tag "[dev]"
+      mailing-list ops
+        members bob, cat
+        tag "[ops]"
+      plan: ann sends "Lunch" to ops, dev cc bob bcc cat
+      one: bob replies to plan
+      two: bob replies all to plan via dev
+      fwd: bob forwards plan via ops to ann
+      cat deletes plan
+      """
+    _ = play_script(script, "--format maildir")
+    (ann, bob, cat) = (maildir_of("ann"), maildir_of("bob"), maildir_of("cat"))
+    expect bob.map(text => header(text, "Subject"))
+      == ["Lunch", "[ops] Lunch", "[dev] Lunch", "[ops] Re: [dev] Lunch", "Re: [dev] Lunch"]
+    expect Set.of(bob[..3].map(text => header(text, "Message-ID"))).size == 1
+    expect cat == [bob[3]]
+
+    expect ann.map(text => header(text, "Subject"))
+      == ["Re: Lunch", "Re: [dev] Lunch", "Fwd: [ops] Lunch"]
+    expect ann.all(text => header(text, "To") == "Ann <ann@example.com>")
+    expect ann.map(text => header(text, "Cc"))
+      == ["", "Ops <ops@example.com>, Dev <dev@example.com>", ""]
+    expect mime.parse(ann[2], mime.Limits {}).0.attachments()[0].decoded_body_strict()
+      == bob[1].bytes
+    expect (ann + bob + cat).all(text => not text.contains("cat@"))
+  })
+}
+
+fn with_replaced_ids(members: Str) -> Text {
+  three_people + """
+    mailing-list dev
+      members {members}
+      message-id replace
+    plan: ann sends "Lunch" to dev
+    yes: bob replies all to plan
+    more: ann follows up plan
+    """
+}
+
+test "a list that replaces ids splits a thread" with scenarios {
+  with_tool(() => {
+    answers = play_script(with_replaced_ids("bob, cat"))
+    expect answers[0].verdicts() == "yes id_changed, more recoverable"
+    expect answers[0].links[0].nearest_ancestor is none
+    expect answers[0].threads() == "(plan more) (yes)"
+    for member in answers[1..] {
+      expect member.verdicts() == "yes recoverable, more id_changed"
+      expect member.threads() == "(plan yes) (more)"
+    }
+  })
+}
+
+test "a sender who's a member has both ids" with scenarios {
+  with_tool(() => {
+    ann = play_script(with_replaced_ids("ann, bob, cat"))[0]
+    expect ann.verdicts() == "yes recoverable, more recoverable"
+    expect ann.threads() == "(plan more) (plan yes)"
+  })
+}
+
+test "a mistake about a list writes nothing" with scenarios {
+  (members, rest, problem) = each(
+    (
+      "bob",
+      "plan: ann sends \"Lunch\" to dev\ncat joins dev\ncat replies to plan",
+      "8: cat didn't receive plan, so can't reply to it",
+    ),
+    (
+      "cat",
+      "ann sends \"Lunch\" to bob bcc dev",
+      "6: dev is a mailing list, but this needs a person",
+    ),
+    (
+      "bob, cat",
+      "bob leaves dev\nplan: ann sends \"Lunch\" to dev cc bob\nbob joins dev\nbob replies to plan via dev",
+      "9: bob has no copy of plan from that list",
+    ),
+    ("bob", "bob leaves dev\nbob leaves dev", "7: bob isn't a member of dev"),
+  )
+
+  with_tool(() => {
+    write_file("s.mail", "{three_people}mailing-list dev\n  members {members}\n{rest}\n")
+    expect run_command("s.mail out")
+      == CommandResult { exit_code: 1, stderr: "mailplay: s.mail:{problem}\n" }
+    expect read_file("out/truth.json") is none
+  })
 }
