@@ -2,6 +2,8 @@
 import time
 import zone
 import extra/mime
+import ./links { Verdict }
+import ./post { ListId }
 import ./story
 import ./truth
 import ./words { Mistake }
@@ -14,6 +16,23 @@ table Who | program: Str {
   eve     | "eudora"
 }
 
+table Group | replies_to_list: Bool | replaces_id: Bool {
+  dev       | true                  | false
+  ops       | false                 | true
+  fans      | true                  | true
+}
+
+fn Group.declaration(self) -> Text {
+  """
+    mailing-list {@name}
+      tag "[{@name}]"
+      footer "Sent through {@name}"
+      reply-to {if @replies_to_list { "list" } else { "sender" }}
+      message-id {if @replaces_id { "replace" } else { "keep" }}
+
+    """
+}
+
 table Verb  | text: Str {
   send      | "sends"
   reply     | "replies to"
@@ -21,33 +40,94 @@ table Verb  | text: Str {
   follow_up | "follows up"
   forward   | "forwards"
   delete    | "deletes"
+  join      | "joins"
+  leave     | "leaves"
 }
 
 type Field = to | cc | bcc
 
-// `back` counts from the newest message. A person's last entry in `named` is the one that counts.
-data Step { who: Who, verb: Verb, back: u8, named: List<(Who, Field)> }
+data NamedGroup { group: Group, is_cc: Bool }
 
-data Mail { sender: Who, recipients: Map<Who, Field>, parent: Int?, deleted_by: List<Who> = [] }
-
-fn Mail.is_in(self, who: Who, folder: Folder) -> Bool {
-  not @deleted_by.has(who) and if folder is :sent { @sender == who } else { @recipients.has(who) }
+// `back` counts from the newest message. A person's last entry in `named` is the one that counts,
+// and so is a list's in `groups`. `group` is the list to join, to leave, or to answer through.
+data Step {
+  who: Who,
+  verb: Verb,
+  back: u8,
+  named: List<(Who, Field)>,
+  groups: List<NamedGroup> = [],
+  group: Group = :dev,
+  is_via: Bool = false,
 }
+
+fn Step.has_via(self) -> Bool { @is_via and @verb is :reply | :reply_all | :forward }
+
+// Keeps each list's last entry, with those in To before those in Cc.
+fn settled(groups: [NamedGroup]) -> List<NamedGroup> {
+  var kept = List<NamedGroup>()
+  for named in groups {
+    kept = kept.filter(other => other.group != named.group) + [named]
+  }
+
+  kept.sorted_by(named => named.is_cc)
+}
+
+// One copy of a message. It's a direct one if `group` is none.
+data Stored { group: Group? = none }
+
+// `source` is the copy of the parent that it was made from, and `members` is as it was when sent.
+data Mail {
+  sender: Who,
+  recipients: Map<Who, Field>,
+  groups: List<NamedGroup>,
+  members: List<(Who, Group)>,
+  parent: Int?,
+  source: Stored,
+  deleted_by: List<Who> = [],
+}
+
+fn Mail.copies_in(self, who: Who, folder: Folder) -> List<Stored> {
+  if @deleted_by.has(who) { return [] }
+  if folder is :sent {
+    return if @sender == who { [Stored {}] } else { [] }
+  }
+
+  direct: List<Stored> = if @recipients.has(who) { [Stored {}] } else { [] }
+  joined = @groups.filter(named => @members.has((who, named.group)))
+  direct + joined.map(named => Stored { group: named.group })
+}
+
+fn Mail.is_in(self, who: Who, folder: Folder) -> Bool { not @copies_in(who, folder).is_empty() }
 
 fn Mail.is_held_by(self, who: Who) -> Bool { @is_in(who, :inbox) or @is_in(who, :sent) }
 
 fn Mail.in_field(self, field: Field) -> List<Text> {
   listed = @recipients.keys().filter(who => @recipients[who] == field)
-  listed.map(who => "{who.name}@example.com").sorted()
+  groups = @groups.filter(named => field == if named.is_cc { Field.cc } else { Field.to })
+  names = listed.map(who => who.name) + groups.map(named => named.group.name)
+  names.map(name => "{name}@example.com").sorted()
 }
 
 // Message number n is labeled mn.
-data Model { script: Text, mails: List<Mail> = [] }
+data Model { script: Text, mails: List<Mail> = [], members: List<(Who, Group)> = [] }
+
+fn is_message_line(line: Str) -> Bool { line.starts_with("m") and line.get(1) is some('0'..='9') }
 
 // Adds each step that the spec allows to the script, and expects the others to be refused.
 fn model_of(steps: [Step]) -> Model {
   var model = Model {
-    script: Who.all.map(who => "person {who.name} uses {who.program}\n").join(""),
+    script: Who.all.map(who => "person {who.name} uses {who.program}\n").join("")
+      + Group.all.map(group => group.declaration()).join(""),
+  }
+
+  for (who, group) in [
+    (Who.ann, Group.dev),
+    (:bob, :dev),
+    (:cat, :dev),
+    (:cat, :ops),
+    (:eve, :ops),
+  ] {
+    model.take_step(Step { who, verb: :join, back: 0, named: [], group })
   }
 
   model.take_step(Step {
@@ -64,32 +144,68 @@ fn model_of(steps: [Step]) -> Model {
 fn Model.take_step(edit self, step: Step) {
   target = max(@mails.size - 1 - Int(step.back) % 4, 0)
   line = line_for(step, "m{@mails.size}", "m{target}")
-  recipients = @recipients_of(step, target)
+  membership = (step.who, step.group)
   is_allowed = match step.verb {
     :send => true
     :reply | :reply_all => @mails[target].is_in(step.who, :inbox)
     :follow_up => @mails[target].is_in(step.who, :sent)
     :forward | :delete => @mails[target].is_held_by(step.who)
+    :join => not @members.has(membership)
+    :leave => @members.has(membership)
   }
 
-  if not is_allowed or (recipients.is_empty() and step.verb is not :delete) {
+  lacks_copy = step.has_via()
+    and not @mails[target].copies_in(step.who, :inbox).has(Stored { group: step.group })
+  mail = @mail_for(step, target)
+  lacks_recipient = step.verb is not :delete | :join | :leave
+    and mail.recipients.is_empty()
+    and mail.groups.is_empty()
+  if not is_allowed or lacks_copy or lacks_recipient {
     expect story.play(@script + line) fails Mistake { .. }
     return
   }
 
   @script += line
-  if step.verb is :delete {
-    @mails[target].deleted_by.push(step.who)
-  } else {
-    @mails.push(Mail {
-      sender: step.who,
-      recipients,
-      parent: if step.verb is :send { none } else { target },
-    })
+  match step.verb {
+    :delete => @mails[target].deleted_by.push(step.who)
+    :join => @members.push(membership)
+    :leave => @members.retain(other => other != membership)
+    :send | :reply | :reply_all | :follow_up | :forward => @mails.push(mail)
   }
 }
 
-fn Model.recipients_of(self, step: Step, target: Int) -> Map<Who, Field> {
+fn Model.mail_for(self, step: Step, target: Int) -> Mail {
+  source = if step.has_via() {
+    Stored { group: step.group }
+  } else if step.verb is :reply | :reply_all | :forward {
+    @mails[target].copies_in(step.who, :inbox).first() else Stored {}
+  } else {
+    Stored {}
+  }
+
+  var groups: List<NamedGroup> = match step.verb {
+    :follow_up => @mails[target].groups
+    :reply_all => @mails[target].groups.map(named => NamedGroup { ..named, is_cc: true })
+    else => []
+  }
+
+  var is_to_sender = step.verb is :reply | :reply_all
+  if is_to_sender and source.group is some(group) and group.replies_to_list {
+    groups.push(NamedGroup { group, is_cc: false })
+    is_to_sender = false
+  }
+
+  Mail {
+    sender: step.who,
+    recipients: @recipients_of(step, target, is_to_sender),
+    groups: settled(groups + step.groups),
+    members: @members,
+    parent: if step.verb is :send { none } else { target },
+    source,
+  }
+}
+
+fn Model.recipients_of(self, step: Step, target: Int, is_to_sender: Bool) -> Map<Who, Field> {
   var recipients = Map<Who, Field>()
   if step.verb is :reply_all | :follow_up {
     for who, field in @mails[target].recipients {
@@ -102,16 +218,25 @@ fn Model.recipients_of(self, step: Step, target: Int) -> Map<Who, Field> {
     }
   }
 
-  if step.verb is :reply | :reply_all { recipients[@mails[target].sender] = :to }
+  if is_to_sender { recipients[@mails[target].sender] = :to }
   for (who, field) in step.named { recipients[who] = field }
   recipients
 }
 
 fn line_for(step: Step, label: Str, target: Str) -> Text {
   if step.verb is :delete { return "{step.who.name} deletes {target}\n" }
+  if step.verb is :join | :leave {
+    return "{step.who.name} {step.verb.text} {step.group.name}\n"
+  }
+
   var line = "{label}: {step.who.name} {step.verb.text} "
   line += if step.verb is :send { "\"Lunch\"" } else { target }
   for who, field in Map.of_pairs(step.named) { line += " {field.name} {who.name}" }
+  for named in settled(step.groups) {
+    line += " {if named.is_cc { "cc" } else { "to" }} {named.group.name}"
+  }
+
+  if step.has_via() { line += " via {step.group.name}" }
   line + "\n"
 }
 
@@ -132,19 +257,32 @@ fn ids(head: mime.Headers, name: Str) -> List<Text> {
   mime.parse_message_ids(head.get(name) else [])
 }
 
+// Each copy in a folder, with its message's number.
+fn Model.copies_in(self, who: Who, folder: Folder) -> List<(Int, Stored)> {
+  var found = List<(Int, Stored)>()
+  for at, mail in @mails {
+    for stored in mail.copies_in(who, folder) { found.push((at, stored)) }
+  }
+
+  found
+}
+
 test "each folder has the model's messages, addressed as in the model" (steps: List<Step>) {
   model = model_of(steps)
   played = story.play(model.script)
   for who in Who.all {
     for folder in Folder.all {
-      expected =
-        List.filled_by(model.mails.size, at => at).filter(at => model.mails[at].is_in(who, folder))
+      expected = model.copies_in(who, folder)
       found = copies(played, who, folder)
       expect found.size == expected.size
-      for position, at in expected {
+      for position, (at, stored) in expected {
         head = mime.Headers.parse(found[position])
         mail = model.mails[at]
-        expect ids(head, "Message-ID") == [played.messages[at].id]
+        expect (ids(head, "Message-ID") == [played.messages[at].id])
+          == (stored.group?.replaces_id != true)
+        expect head.get_text("List-Post")
+          == stored.group.map(group => "<mailto:{group.name}@example.com>")
+        expect (head.get("Reply-To") is not none) == (stored.group?.replies_to_list == true)
         expect addresses(head, :to) == mail.in_field(:to)
           and addresses(head, :cc) == mail.in_field(:cc)
         expect addresses(head, :bcc) == if folder is :sent { mail.in_field(:bcc) } else { [] }
@@ -157,10 +295,22 @@ test "a blind copy of everything changes no byte of anyone else's inbox" (steps:
   script = model_of(steps).script
   with_spy = script.replace("m0:", "person spy\nm0:")
     .lines()
-    .map(line => if line.starts_with("m") { "{line} bcc spy" } else { line })
+    .map(line => if is_message_line(line) { "{line} bcc spy" } else { line })
   (plain, spied_on) = (story.play(script), story.play(with_spy.join("\n")))
   for who in Who.all {
     expect copies(plain, who, :inbox) == copies(spied_on, who, :inbox)
+  }
+}
+
+test "a member of every list changes no byte of anyone else's mailbox" (steps: List<Step>) {
+  script = model_of(steps).script
+  joins = Group.all.map(group => "spy joins {group.name}\n").join("")
+  with_spy = script.replace("m0:", "person spy\n{joins}m0:")
+  (plain, spied_on) = (story.play(script), story.play(with_spy))
+  for who in Who.all {
+    for folder in Folder.all {
+      expect copies(plain, who, folder) == copies(spied_on, who, folder)
+    }
   }
 }
 
@@ -194,7 +344,7 @@ fn with_active_spy(script: Str, program: SpyProgram, moves: [SpyMove]) -> SpyScr
   var busy = "person spy uses {program.text}\n", quiet = copy busy
   var sent = 0, moves_made = 0, deleted = Set<Int>(), used_openly = Set<Int>()
   for line in script.lines() {
-    is_message = line.starts_with("m")
+    is_message = is_message_line(line)
     busy += if is_message { "{line} bcc spy\n" } else { "{line}\n" }
     quiet += "{line}\n"
     sent += Int(is_message)
@@ -285,18 +435,34 @@ test "the answers agree with the model and with the mail's own headers" (steps: 
     heads = (copies(played, who, :inbox) + copies(played, who, :sent)).map(
       text => mime.Headers.parse(text)
     )
-    by_id = Map.of(heads, head => (ids(head, "Message-ID")[0], head))
-    var expected = List<(Text, Bool)>()
+    held = model.copies_in(who, :inbox) + model.copies_in(who, :sent)
+    held_ids = heads.flat_map(head => ids(head, "Message-ID"))
+    var expected = List<(Text, Verdict)>()
     for at, mail in model.mails {
-      head = by_id.get(played.messages[at].id) else continue
-      parent_id = played.messages[mail.parent else continue].id
+      head = heads[held.find_where(((number, _)) => number == at) else continue]
+      parent = mail.parent else continue
+      route: Route = if mail.source.group is some(group) {
+        :via(ListId(Int(group)))
+      } else {
+        :direct
+      }
+
+      parent_id = played.messages[parent].id_of(route)
       is_named = ids(head, "In-Reply-To").has(parent_id) or ids(head, "References").has(parent_id)
-      expected.push(("m{at}", is_named and by_id.has(parent_id)))
+      verdict: Verdict = if not is_named {
+        :headers_dropped
+      } else if held_ids.has(parent_id) {
+        :recoverable
+      } else if model.mails[parent].is_held_by(who) {
+        :id_changed
+      } else {
+        :parent_missing
+      }
+
+      expected.push(("m{at}", verdict))
     }
 
-    expect answers.mailboxes[Int(who)].links.map(
-      link => (link.message, link.verdict is :recoverable)
-    ) == expected
+    expect answers.mailboxes[Int(who)].links.map(link => (link.message, link.verdict)) == expected
   }
 }
 
@@ -326,13 +492,16 @@ fn with_one_change(script: Str, who: Who) -> Text {
 }
 
 fn expect_one_message_for_each_id(scripts: [Text]) {
-  var by_id = Map<Text, Text>()
+  var by_id = Map<Text, List<Text>>()
   for script in scripts {
     played = story.play(script)
     for sent in played.messages {
-      received = message.copy_text(sent, :direct, [], played.messages)
-      first_seen = by_id.get_or_insert(sent.id, received)
-      expect first_seen == received
+      routes = [Route.direct] + sent.list_copies.map(relayed => Route.via(relayed.list))
+      received = routes.map(route => message.copy_text(sent, route, [], played.messages))
+      for route in routes {
+        first_seen = by_id.get_or_insert(sent.id_of(route), received)
+        expect first_seen == received
+      }
     }
   }
 }
