@@ -1,5 +1,5 @@
 #!/bin/sh
-# Runs the built program, $PROGRAM, on a script with many people, and on one very deep thread.
+# Runs the built program, $PROGRAM, on many people, on one very deep thread, and on a busy list.
 set -eu
 
 count_messages() { cat "$1"/mailboxes/*/*.mbox | grep -c '^Message-ID: '; }
@@ -22,3 +22,14 @@ awk 'BEGIN {
 [ "$(count_messages deep)" = 100000 ]
 [ "$(wc -c < deep/conversations.txt)" -lt 10000000 ]
 grep -qx 'p0: 49,999 of 49,999 links recoverable' deep/links.txt
+
+awk 'BEGIN {
+  print "mailing-list dev\n  tag \"[dev]\"\n  reply-to list\n  message-id replace"
+  for (p = 0; p < 500; p++) print "person p" p "\np" p " joins dev"
+  for (t = 0; t < 100; t++) {
+    print "m" t ": p" t " sends \"Topic " t "\" to dev"
+    print "p" t + 1 " replies to m" t
+  }
+}' | "$PROGRAM" - list
+[ "$(count_messages list)" = 100200 ]
+[ "$(grep -c '"verdict": "recoverable"' list/truth.json)" = 50000 ]

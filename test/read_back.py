@@ -1,6 +1,7 @@
 #!/usr/bin/env python3
-# Plays a long random script, and reads the output with Python's mail library, which shares no code
-# with $PROGRAM. Checks every copy and every answer, in both formats.
+# Plays long random scripts, with and without mailing lists, and reads the output with Python's mail
+# library, which shares no code with $PROGRAM.
+# Checks every copy and every answer, in both formats.
 import email
 import email.policy
 import json
@@ -22,6 +23,24 @@ PEOPLE = {f"p{n}": NAMES[n % len(NAMES)] for n in range(len(PROGRAMS))}
 
 
 @dataclass
+class MailingList:
+    name: str
+    tag: str = ""
+    footer: str = ""
+    reply_to: str = "sender"
+    message_id: str = "keep"
+
+
+LISTS = {
+    "dev": MailingList("Developers", "[dev]", "Sent through dev", reply_to="list"),
+    "ops": MailingList("Betrieb Köln", "[öps]", "From Köln = Grüße", message_id="replace"),
+    "all": MailingList("Everyone", "[all]", reply_to="list", message_id="replace"),
+    "bare": MailingList("Bare"),
+}
+
+
+# A copy is known by the list that it came from, which is None for a direct one.
+@dataclass
 class Mail:
     label: str
     sender: str
@@ -30,10 +49,20 @@ class Mail:
     parent: str | None
     subject: str | None
     text: str
+    members: dict  # The members of each list that it went to, in the order of To and Cc.
+    source: str | None  # The copy of the parent that it was made from.
     deleted_by: set = field(default_factory=set)
 
+    def copies(self, who, folder):
+        if who in self.deleted_by:
+            return []
+        if folder == "sent":
+            return [None] * (who == self.sender)
+        direct = [None] * (who in self.shown | self.bcc)
+        return direct + [via for via, members in self.members.items() if who in members]
+
     def holders(self, folder):
-        return ({self.sender} if folder == "sent" else self.shown | self.bcc) - self.deleted_by
+        return {who for who in PEOPLE if self.copies(who, folder)}
 
 
 def program_of(mail):
@@ -44,13 +73,25 @@ def quoted(text):
     return '"' + text.replace('"', '\\"') + '"'
 
 
-def make_script(rng, steps):
+def make_script(rng, steps, lists):
     lines = ["start 2024-01-01T00:00:00.5Z"] + [
         f"person {who} {quoted(name)} uses {PROGRAMS[n]} zone {'+-'[n % 2]}{n:02}:30"
         for n, (who, name) in enumerate(PEOPLE.items())
     ]
-    mails = []
+    mails, members = [], {via: set(rng.sample(sorted(PEOPLE), 5)) for via in lists}
+    for via, settings in lists.items():
+        lines += [
+            f"mailing-list {via} {quoted(settings.name)}",
+            f"  members {', '.join(sorted(members[via]))}",
+            f"  tag {quoted(settings.tag)}\n  footer {quoted(settings.footer)}",
+            f"  reply-to {settings.reply_to}\n  message-id {settings.message_id}",
+        ]
     for step in range(steps):
+        if lists and rng.random() < 0.3:
+            who, via = rng.choice(sorted(PEOPLE)), rng.choice(sorted(lists))
+            lines.append(f"{who} {'leaves' if who in members[via] else 'joins'} {via}")
+            members[via] ^= {who}
+
         verb = rng.choice(["sends", "replies to", "replies all to", "forwards", "deletes"])
         parent = rng.choice(mails[-8:]) if mails and verb != "sends" else None
         holders = sorted(parent.holders("inbox") if parent else PEOPLE)
@@ -63,17 +104,31 @@ def make_script(rng, steps):
             continue
 
         to, blind = rng.sample(sorted(PEOPLE), 2)
-        shown = {to}
+        shown, clauses, to_lists, cc_lists = {to}, f"to {to} bcc {blind}", [], []
+        source = parent and parent.copies(who, "inbox")[0]
+        if parent and lists and (picked := rng.choice(parent.copies(who, "inbox"))) != source:
+            source = picked
+            clauses += f" via {source}"
         if parent and verb != "forwards":
-            shown |= {parent.sender} | (parent.shown - {who} if "all" in verb else set())
+            if source and lists[source].reply_to == "list":
+                to_lists = [source]
+            else:
+                shown.add(parent.sender)
+            if "all" in verb:
+                shown |= parent.shown - {who}
+                cc_lists = [via for via in parent.members if via not in to_lists]
+        for via in rng.sample(sorted(lists), rng.randint(0, 2)) if lists else []:
+            to_lists = [other for other in to_lists if other != via]
+            cc_lists = [other for other in cc_lists if other != via] + [via]
+            clauses += f" cc {via}"
         subject = None if parent else rng.choice(SUBJECTS)
         text = rng.choice(TEXTS)
         action = f"{verb} {parent.label}" if parent else f"sends {quoted(subject)}"
-        lines.append(f"m{step}: {who} {action} to {to} bcc {blind}")
+        lines.append(f"m{step}: {who} {action} {clauses}")
         lines += ["  " + line for line in text.split("\n")]
-        mails.append(
-            Mail(f"m{step}", who, shown - {blind}, {blind}, parent and parent.label, subject, text)
-        )
+        reached = {via: set(members[via]) for via in to_lists + cc_lists}
+        heading = (f"m{step}", who, shown - {blind}, {blind})
+        mails.append(Mail(*heading, parent and parent.label, subject, text, reached, source))
     return "\n".join(lines), mails
 
 
@@ -93,18 +148,29 @@ def read_folder(out, form, who, folder):
 
 def people_in(message, *names):
     found = [one for name in names if message[name] for one in message[name].addresses]
-    assert all(one.display_name == PEOPLE[one.username] for one in found), found
+    known = PEOPLE | {via: settings.name for via, settings in LISTS.items()}
+    assert all(one.display_name == known[one.username] for one in found), found
     return {one.username for one in found}
 
 
-def check_copy(message, mail, entry, folder):
-    assert message["Message-ID"] == entry["message_id"]
+def check_copy(message, mail, entry, folder, via):
+    settings = LISTS[via] if via else MailingList("")
+    assert (message["Message-ID"] == entry["message_id"]) == (settings.message_id == "keep")
+    assert message["List-Id"] == (via and f"{settings.name} <{via}.example.com>")
+    assert message["List-Post"] == (via and f"<mailto:{via}@example.com>")
+    assert people_in(message, "Reply-To") == ({via} if settings.reply_to == "list" else set())
     assert message["Date"].datetime == datetime.fromisoformat(entry["date"])
-    assert (message["Subject"] or "") == entry["subject"]
+    subject = entry["subject"]
+    if settings.tag not in subject:
+        subject = f"{settings.tag} {subject}" if subject else settings.tag
+    assert (message["Subject"] or "") == subject
     assert people_in(message, "From") == {mail.sender}
-    assert people_in(message, "To", "Cc") == mail.shown
+    assert people_in(message, "To", "Cc") == mail.shown | mail.members.keys()
     assert people_in(message, "Bcc") == (mail.bcc if folder == "sent" else set())
     assert mail.text + "\n" in message.get_body().get_content()
+    assert not settings.footer or message.get_body().get_content().endswith(
+        f"\n\n{settings.footer}\n"
+    )
     parts = list(message.walk())
     assert not any(part.defects for part in parts)
     assert not any(header.defects for part in parts for header in part.values())
@@ -119,7 +185,7 @@ def check_attachment(message, mail, by_label, entries):
     attached = [part.get_content() for part in message.iter_attachments()]
     assert len(attached) == is_forward
     for inner in attached:
-        check_copy(inner, by_label[mail.parent], entries[mail.parent], "inbox")
+        check_copy(inner, by_label[mail.parent], entries[mail.parent], "inbox", mail.source)
         check_attachment(inner, by_label[mail.parent], by_label, entries)
 
 
@@ -145,44 +211,52 @@ def named_ids(message):
     return f"{message['References'] or ''} {message['In-Reply-To'] or ''}".split()
 
 
-def check_links(answers, held, mails, entries):
-    label_of = {entry["message_id"]: label for label, entry in entries.items()}
+# `ids` has the Message-ID of every copy that anyone holds, by its label and its list.
+def check_links(answers, held, mails, ids):
+    label_of = {message_id: label for (label, _), message_id in ids.items()}
+    held_ids = [message["Message-ID"] for mail in mails for message in held.get(mail.label, [])]
     links, groups = [], []
     for mail in (mail for mail in mails if mail.label in held):
-        named = [label_of[one] for one in named_ids(held[mail.label])]
-        group = {mail.label, *named}
-        touching = [other for other in groups if other & group]
-        groups = [other for other in groups if not other & group] + [group.union(*touching)]
+        named = named_ids(held[mail.label][0])
+        for message in held[mail.label]:
+            assert named_ids(message) == named
+            group = {message["Message-ID"], *named}
+            touching = [other for other in groups if other & group]
+            groups = [other for other in groups if not other & group] + [group.union(*touching)]
         if mail.parent is None:
             assert not named
             continue
         verdict, nearest = "recoverable", None
-        if mail.parent not in named:
+        if not named:
             verdict = "headers_dropped"
-        elif mail.parent not in held:
-            verdict = "parent_missing"
-            nearest = next((label for label in reversed(named) if label in held), None)
+        elif named[-1] not in held_ids:
+            verdict = "id_changed" if mail.parent in held else "parent_missing"
+            nearest = next((label_of[one] for one in reversed(named) if one in held_ids), None)
+        if named and (mail.parent, mail.source) in ids:
+            assert named[-1] == ids[mail.parent, mail.source]
         links.append(
             dict(message=mail.label, parent=mail.parent, verdict=verdict, nearest_ancestor=nearest)
         )
     assert answers["links"] == links
-    assert sorted(map(sorted, answers["header_threads"])) == sorted(
-        sorted(group & held.keys()) for group in groups
-    )
+    threads = [[one for one in held_ids if one in group] for group in groups]
+    threads.sort(key=lambda thread: held_ids.index(thread[0]))
+    assert answers["header_threads"] == [
+        list(dict.fromkeys(label_of[one] for one in thread)) for thread in threads
+    ]
 
 
-def check(script, mails, form):
+def check(script, mails, form, out):
     subprocess.run(
-        [os.environ["PROGRAM"], "-", form, "--format", form], input=script.encode(), check=True
+        [os.environ["PROGRAM"], "-", out, "--format", form], input=script.encode(), check=True
     )
-    with open(f"{form}/truth.json", encoding="utf-8") as file:
+    with open(f"{out}/truth.json", encoding="utf-8") as file:
         truth = json.load(file)
     entries = {one["label"]: one for tree in truth["conversations"] for one in tree["messages"]}
     assert {label: one["parent"] for label, one in entries.items()} == {
         mail.label: mail.parent for mail in mails
     }
     assert len({one["message_id"] for one in entries.values()}) == len(mails)
-    check_trees(form, truth, mails)
+    check_trees(out, truth, mails)
     for mail in (mail for mail in mails if mail.subject is not None):
         is_cut = program_of(mail) == "old-phone"
         expected = mail.subject[:30].rstrip() if is_cut else mail.subject
@@ -190,24 +264,35 @@ def check(script, mails, form):
     assert [answers["person"] for answers in truth["mailboxes"]] == list(PEOPLE)
 
     by_label, attachments = {mail.label: mail for mail in mails}, 0
+    ids = {(label, None): entry["message_id"] for label, entry in entries.items()}
     for answers in truth["mailboxes"]:
-        held = {}
-        for folder in ["inbox", "sent"]:
-            expected = [mail for mail in mails if answers["person"] in mail.holders(folder)]
-            assert answers[folder] == [mail.label for mail in expected]
-            copies = read_folder(form, form, answers["person"], folder)
-            for message, mail in zip(copies, expected, strict=True):
-                check_copy(message, mail, entries[mail.label], folder)
+        for one in answers["inbox_copies"]:
+            first_seen = ids.setdefault((one["label"], one["list"]), one["message_id"])
+            assert first_seen == one["message_id"]
+    for answers in truth["mailboxes"]:
+        who, held, stored = answers["person"], {}, []
+        for folder in ["sent", "inbox"]:
+            assert answers[folder] == [mail.label for mail in mails if mail.copies(who, folder)]
+            expected = [(mail, via) for mail in mails for via in mail.copies(who, folder)]
+            copies = read_folder(out, form, who, folder)
+            for message, (mail, via) in zip(copies, expected, strict=True):
+                check_copy(message, mail, entries[mail.label], folder, via)
                 check_attachment(message, mail, by_label, entries)
                 attachments += message.is_multipart()
-                held[mail.label] = message
-        check_links(answers, held, mails, entries)
+                held.setdefault(mail.label, []).append(message)
+                if folder == "inbox":
+                    shown = dict(message_id=message["Message-ID"], subject=message["Subject"] or "")
+                    stored.append(dict(label=mail.label, list=via, **shown))
+        assert answers["inbox_copies"] == stored
+        check_links(answers, held, mails, ids)
 
     verdicts = {link["verdict"] for answers in truth["mailboxes"] for link in answers["links"]}
-    assert verdicts == {"recoverable", "parent_missing", "headers_dropped"}
+    assert verdicts - {"id_changed"} == {"recoverable", "parent_missing", "headers_dropped"}
+    assert ("id_changed" in verdicts) == any(mail.members for mail in mails)
     assert attachments > 0
 
 
-script, mails = make_script(random.Random(1), 400)
-for form in ["mbox", "maildir"]:
-    check(script, mails, form)
+for steps, lists in [(400, {}), (150, LISTS)]:
+    script, mails = make_script(random.Random(1), steps, lists)
+    for form in ["mbox", "maildir"]:
+        check(script, mails, form, f"{form}-{len(lists)}")
