@@ -1,5 +1,5 @@
 // Judges which true links can be recovered from the headers in one person's mailbox.
-import ./post { CopyId, Link, MessageId, PersonId, Route }
+import ./post { CopyId, Holding, Link, MessageId, PersonId, Route }
 import ./reply_headers { ReplyHeaders }
 import ./story { Story }
 
@@ -140,14 +140,16 @@ fn holds_id(played: Story, owner: PersonId, named: CopyId) -> Bool {
 
 // Groups a mailbox's copies as far as their headers allow. Two copies that name the same missing id
 // are in one thread, and a message is in each thread that has a copy of it. The threads, and the
-// messages in each, are oldest first.
-pub fn header_threads(played: Story, owner: PersonId) -> List<List<MessageId>> {
+// messages in each, are oldest first. A message's copies keep their order, with the one in Sent
+// first.
+pub fn header_threads(played: Story, sent: [Holding], inbox: [Holding]) -> List<List<MessageId>> {
   var held = List<CopyId>(), groups = Groups {}
-  for at, sent in played.messages {
-    for route in played.post.routes_held(owner, MessageId(at)) {
-      id = id_source(played, CopyId { message: MessageId(at), route })
+  for holding in (sent + inbox).sorted_by(one => Int(one.message)) {
+    ancestors = played.message(holding.message).reply_headers.ancestors()
+    for route in holding.routes {
+      id = id_source(played, CopyId { message: holding.message, route })
       held.push(id)
-      for named in sent.reply_headers.ancestors() { groups.join(id, id_source(played, named)) }
+      for named in ancestors { groups.join(id, id_source(played, named)) }
     }
   }
 

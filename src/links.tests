@@ -21,7 +21,10 @@ fn verdicts(script: Str, owner: PersonId) -> List<(Verdict, MessageId?)> {
 
 fn threads(script: Str, owner: PersonId) -> Text {
   played = story.play(script)
-  header_threads(played, owner).map(thread => thread.map(id => played.label(id)).join("")).join(" ")
+  (sent, inbox) = (played.post.holdings(owner, :sent), played.post.holdings(owner, :inbox))
+  header_threads(played, sent, inbox)
+    .map(thread => thread.map(id => played.label(id)).join(""))
+    .join(" ")
 }
 
 test "either header is enough" {

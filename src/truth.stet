@@ -4,7 +4,7 @@ import json { Json }
 import time
 import unicode
 import ./links { Finding, Verdict }
-import ./post { Folder, MessageId, PersonId, Relation, Route }
+import ./post { Folder, Holding, MessageId, PersonId, Relation, Route }
 import ./story { Story }
 import ./trees { Node }
 
@@ -134,23 +134,27 @@ fn entry(played: Story, id: MessageId) -> Entry {
 }
 
 fn mailbox(played: Story, owner: PersonId) -> Mailbox {
+  claim lists_folder(result.inbox, played, owner, :inbox)
+  claim lists_folder(result.sent, played, owner, :sent)
+
+  inbox = played.post.holdings(owner, :inbox)
+  sent = played.post.holdings(owner, :sent)
   Mailbox {
     person: played.person(owner).handle,
     address: played.person(owner).address,
-    inbox: labels_in(played, owner, :inbox),
-    inbox_copies: played.post.holdings(owner, :inbox)
-      .flat_map(held => held.routes.map(route => stored_copy(played, held.message, route))),
-    sent: labels_in(played, owner, :sent),
+    inbox: labels_of(played, inbox),
+    inbox_copies: inbox.flat_map(
+      held => held.routes.map(route => stored_copy(played, held.message, route))
+    ),
+    sent: labels_of(played, sent),
     links: links.findings(played, owner).map(found => judged(played, found)),
-    header_threads: links.header_threads(played, owner)
+    header_threads: links.header_threads(played, sent, inbox)
       .map(thread => thread.map(id => copy played.label(id))),
   }
 }
 
-fn labels_in(played: Story, owner: PersonId, folder: Folder) -> List<Text> {
-  claim lists_folder(result, played, owner, folder)
-
-  played.post.holdings(owner, folder).map(held => copy played.label(held.message))
+fn labels_of(played: Story, holdings: [Holding]) -> List<Text> {
+  holdings.map(held => copy played.label(held.message))
 }
 
 fn stored_copy(played: Story, id: MessageId, route: Route) -> StoredCopy {
