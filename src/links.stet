@@ -86,6 +86,11 @@ pub fn findings(played: Story, owner: PersonId) -> List<Finding> {
 
   claim every found in result { is_judged_rightly(played, owner, found) }
 
+  // Nobody is told that a link is recoverable when its parent isn't in this mailbox.
+  claim every found in result {
+    if found.verdict is :recoverable { played.post.holds(owner, found.link.parent) }
+  }
+
   // Nobody is sent to look for a message that isn't there, or that's no ancestor of this one.
   claim every found in result {
     if found.nearest_ancestor is some(ancestor) {
@@ -125,9 +130,25 @@ fn judge(played: Story, owner: PersonId, id: MessageId, link: Link) -> Finding {
     :parent_missing
   }
 
-  nearest = headers.references.last_where(named => holds_id(played, owner, named))
+  nearest = last_held(played, owner, headers.references)
   proof if nearest is some(named) { story.headers_name_only_ancestors(played, id, named) }
   Finding { message: id, link, verdict, nearest_ancestor: nearest?.message }
+}
+
+// The last of `references` whose id this mailbox holds.
+fn last_held(played: Story, owner: PersonId, references: [CopyId]) -> CopyId? {
+  claim if result is some(named) { references.has(named) and has_id(played, owner, named) }
+  claim every at, other in references {
+    if has_id(played, owner, other) { result is some(named) and references[at..].has(named) }
+  }
+
+  for at, named in reverse references {
+    invariant every later in at..references.size { not has_id(played, owner, references[later]) }
+
+    if holds_id(played, owner, named) { return named }
+  }
+
+  none
 }
 
 fn holds_id(played: Story, owner: PersonId, named: CopyId) -> Bool {
@@ -143,13 +164,12 @@ fn holds_id(played: Story, owner: PersonId, named: CopyId) -> Bool {
 // messages in each, are oldest first. A message's copies keep their order, with the one in Sent
 // first.
 pub fn header_threads(played: Story, sent: [Holding], inbox: [Holding]) -> List<List<MessageId>> {
-  var held = List<CopyId>(), groups = Groups {}
-  for holding in (sent + inbox).sorted_by(one => Int(one.message)) {
-    ancestors = played.message(holding.message).reply_headers.ancestors()
-    for route in holding.routes {
-      id = id_source(played, CopyId { message: holding.message, route })
-      held.push(id)
-      for named in ancestors { groups.join(id, id_source(played, named)) }
+  stored = post.copies_in(sent + inbox).sorted_by(one => Int(one.message))
+  held = stored.map(one => id_source(played, one))
+  var groups = Groups {}
+  for id in held {
+    for named in played.message(id.message).reply_headers.ancestors() {
+      groups.join(id, id_source(played, named))
     }
   }
 

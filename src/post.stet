@@ -50,6 +50,17 @@ pub type Folder = inbox | sent
 // copy of it for each of `routes`, in that order.
 pub data Holding { message: MessageId, bcc: List<PersonId>, routes: List<Route> = [:direct] }
 
+// Lists each copy in a folder, in the order that they're stored.
+pub fn copies_in(holdings: [Holding]) -> List<CopyId> {
+  claim every stored: CopyId {
+    result.has(stored) == any held in holdings {
+      held.message == stored.message and held.routes.has(stored.route)
+    }
+  }
+
+  holdings.flat_map(held => held.routes.map(route => CopyId { message: held.message, route }))
+}
+
 pub type Refusal =
   | no_recipients
   | blind_copy_shown
@@ -81,6 +92,7 @@ fn Envelope.was_received_by(self, person: PersonId) -> Bool {
 // The ways that this message reached a person: directly first, and then through each list.
 fn Envelope.routes_to(self, person: PersonId) -> List<Route> {
   claim every route: Route { result.has(route) == reached(self, person, route) }
+  claim if reached(self, person, :direct) { result.first() == :direct }
 
   var routes = List<Route>()
   if @went_directly_to(person) { routes.push(:direct) }
@@ -197,6 +209,17 @@ pub spec fn Post.holds_copy(self, owner: PersonId, message: MessageId, route: Ro
   @has_copy_in(owner, :inbox, message, route) or @has_copy_in(owner, :sent, message, route)
 }
 
+// Whether `route` is a list's copy that a person got, if they got only those, or else the direct
+// one.
+pub spec fn Post.is_first_route(self, person: PersonId, message: MessageId, route: Route) -> Bool {
+  some(envelope) = @envelopes.get(Int(message)) else return false
+  if is_recipient(envelope, person) and not reached(envelope, person, :direct) {
+    reached(envelope, person, route)
+  } else {
+    route is :direct
+  }
+}
+
 pub spec fn Post.has_blind_copy(self, person: PersonId, message: MessageId) -> Bool {
   @envelopes.get(Int(message)) is some(envelope) and envelope.bcc.has(person)
 }
@@ -229,7 +252,7 @@ pub spec fn Post.root(self, message: MessageId) -> MessageId {
 // Whether one message has been added to `before`, and nothing else has changed.
 pub spec fn Post.adds_one_to(self, before: Post) -> Bool {
   @envelopes.size == before.envelopes.size + 1
-    and every at, envelope in before.envelopes { @envelopes[at] == envelope }
+    and every at, envelope in before.envelopes { identical(@envelopes[at], envelope) }
 }
 
 // Whether the same messages were sent as in `before`, whoever has deleted them since.
@@ -237,13 +260,15 @@ pub spec fn Post.has_same_history_as(self, before: Post) -> Bool {
   @envelopes.size == before.envelopes.size and every at, envelope in before.envelopes {
     @envelopes[at].heading == envelope.heading
       and @envelopes[at].bcc == envelope.bcc
-      and @envelopes[at].mailings == envelope.mailings
+      and identical(@envelopes[at].mailings, envelope.mailings)
       and @envelopes[at].link == envelope.link
   }
 }
 
 // Whether the same messages were sent and deleted as in `before`.
-pub spec fn Post.has_same_mail_as(self, before: Post) -> Bool { @envelopes == before.envelopes }
+pub spec fn Post.has_same_mail_as(self, before: Post) -> Bool {
+  identical(@envelopes, before.envelopes)
+}
 
 pub spec fn Post.has_same_members_as(self, before: Post) -> Bool {
   every person: PersonId {
@@ -254,7 +279,7 @@ pub spec fn Post.has_same_members_as(self, before: Post) -> Bool {
 // Makes a person join a list or leave it. Returns false if that changes nothing.
 pub fn Post.set_member(edit self, person: PersonId, list: ListId, is_joining: Bool) -> Bool {
   claim result == ((old self).is_member(person, list) != is_joining)
-  claim @envelopes == old @envelopes
+  claim identical(@envelopes, old @envelopes)
   claim every who: PersonId {
     every which: ListId {
       @is_member(who, which)
@@ -295,6 +320,8 @@ pub fn Post.routes_held(self, owner: PersonId, message: MessageId) -> List<Route
 
 // The first way that a message reached a person, if any did.
 pub fn Post.first_route(self, person: PersonId, message: MessageId) -> Route? {
+  claim @is_first_route(person, message, result else :direct)
+
   @envelopes[Int(message)].routes_to(person).first()
 }
 
@@ -328,7 +355,10 @@ pub fn Post.send(edit self, heading: Heading, bcc: [PersonId], link: Link? = non
     Int(result) == (old @envelopes).size
       and @adds_one_to(old self)
       and @envelopes.last() is some(added)
-      and added == Envelope { heading, bcc, mailings: added.mailings, link, deleted_by: [] }
+      and added.heading == heading
+      and added.bcc == bcc
+      and added.link == link
+      and added.deleted_by.is_empty()
   }
 
   // I get a list's copy exactly when the message is sent to that list while I'm a member.
@@ -342,7 +372,7 @@ pub fn Post.send(edit self, heading: Heading, bcc: [PersonId], link: Link? = non
   }
 
   claim @has_same_members_as(old self)
-  claim if fails { @envelopes == old @envelopes }
+  claim if fails { identical(@envelopes, old @envelopes) }
 
   if link is some(known) {
     parent = @envelopes[Int(known.parent)]
@@ -369,9 +399,9 @@ pub fn Post.delete(edit self, person: PersonId, message: MessageId) {
   claim @envelopes.size == (old @envelopes).size and @has_same_members_as(old self)
   claim every at, before in old @envelopes {
     if succeeds and at == Int(message) {
-      @envelopes[at] == Envelope { ..before, deleted_by: before.deleted_by + [person] }
+      identical(@envelopes[at], Envelope { ..before, deleted_by: before.deleted_by + [person] })
     } else {
-      @envelopes[at] == before
+      identical(@envelopes[at], before)
     }
   }
 

@@ -49,6 +49,12 @@ pub type Story {
     @by_handle.get(list.contact.handle) is some(:list(id)) and Int(id) == at
   }
   claim every handle, named in @by_handle { contact_in(@people, @lists, named)?.handle == handle }
+  // A list has no members before it's declared.
+  claim every person: PersonId {
+    every list: ListId {
+      if @post.is_member(person, list) { Int(list) < @lists.size }
+    }
+  }
   // A message's From, To and Cc are the recorded ones.
   claim every at, sent in @messages {
     is_addressed_as(sent, @post.heading(MessageId(at)), @people, @lists)
@@ -185,7 +191,9 @@ fn Story.add_list(edit self, list: MailingList, members: [Member]) {
   @handles_by_address[list.contact.address.lower_ascii()] = list.contact.handle
   @by_handle[list.contact.handle] = :list(ListId(@lists.size))
   @lists.push(list)
-  for member in members {
+  for done, member in members {
+    invariant is_declaring(old self, self, list, members[..done])
+
     @set_member(member.handle, list.contact.handle, true) catch Problem { message: reason } {
       fail Mistake { line: member.line, message: reason }
     }
@@ -225,8 +233,13 @@ fn Story.find_people(self, handles: [Text]) -> List<PersonId> {
     every at, person in @people { result.has(PersonId(at)) == handles.has(person.handle) }
   }
 
+  claim if succeeds {
+    every list in @lists { not handles.has(list.contact.handle) }
+  }
+
   var found = List<PersonId>()
   for done, handle in handles {
+    invariant every list in @lists { not handles[..done].has(list.contact.handle) }
     invariant every at, person in @people {
       found.has(PersonId(at)) == handles[..done].has(person.handle)
     }
@@ -263,6 +276,8 @@ fn Story.delete(edit self, handle: Str, labels: [Text]) {
 }
 
 fn Story.find_named(self, draft: Draft) -> Named {
+  claim if succeeds { is_named_by(draft, result, self) }
+
   var seen = Set<Text>()
   for handle in draft.to + draft.cc + draft.bcc {
     if seen.has(handle) {
@@ -281,6 +296,8 @@ fn Story.find_named(self, draft: Draft) -> Named {
 
 // Finds the message that a draft comes from, and picks one of the sender's copies of it.
 fn Story.find_link(self, sender: PersonId, source: Source) -> Link {
+  claim if succeeds { is_link_from(result, source, sender, self) }
+
   parent = @find_message(source.label)
   route: Route = if source.relation is :follow_up {
     :direct
@@ -309,6 +326,16 @@ fn Story.filled_in(self, sender: PersonId, link: Link?, is_to_all: Bool) -> Head
   }
 }
 
+fn Story.heading_for(self, draft: Draft, sender: PersonId, named: Named, link: Link?) -> Heading {
+  proved require is_named_by(draft, named, self) and @by_handle.get(draft.sender) == :person(sender)
+  proved require link?.relation == draft.source?.relation
+
+  claim result.sender == sender and is_heading_of(result, draft, link, self)
+
+  is_to_all = draft.source?.is_to_all else false
+  addressing.with_named(@filled_in(sender, link, is_to_all), named)
+}
+
 fn Story.send(edit self, draft: Draft) {
   claim if succeeds { is_sending(old self, self, draft) }
 
@@ -325,8 +352,7 @@ fn Story.send(edit self, draft: Draft) {
   named = @find_named(draft)
   sender = @find_person(draft.sender)
   link: Link? = if draft.source is some(source) { @find_link(sender, source) } else { none }
-  is_to_all = draft.source?.is_to_all else false
-  heading = addressing.with_named(@filled_in(sender, link, is_to_all), named)
+  heading = @heading_for(draft, sender, named, link)
 
   window = compose.Window {
     sent_at,

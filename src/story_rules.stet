@@ -63,65 +63,68 @@ spec fn is_sending(before: Story, after: Story, draft: Draft) -> Bool {
     and before.messages.is_prefix_of(after.messages)
     and before.labels.is_prefix_of(after.labels)
     and (draft.label is none or after.labels.last() == draft.label)
-    and is_link_from(after.post.link(id), draft, before)
-    and (every at, list in after.lists {
-      is_shown_as(after, id, draft, :list(ListId(at)), list.contact.handle)
+    and (if draft.source is some(source) {
+      after.post.link(id) is some(link)
+        and is_link_from(link, source, after.post.heading(id).sender, before)
+    } else {
+      after.post.link(id) is none
     })
+    and is_heading_of(after.post.heading(id), draft, after.post.link(id), before)
     and every at, person in after.people {
-      is_shown_as(after, id, draft, :person(PersonId(at)), person.handle)
-        and is_delivered_as(after, id, draft, PersonId(at), person.handle)
+      is_delivered_as(after, id, draft, PersonId(at), person.handle)
     }
 }
 
-spec fn is_link_from(link: Link?, draft: Draft, before: Story) -> Bool {
-  some(named) = draft.source else return link is none
-  link is some(known)
-    and known.relation == named.relation
-    and before.labels.get(Int(known.parent)) == named.label
-    and before.by_handle.get(draft.sender) is some(:person(sender))
-    and is_copy_chosen(known, named.via, sender, before)
+// Whether `link` leads to the message that `source` names, and to the right copy of it.
+spec fn is_link_from(link: Link, source: Source, sender: PersonId, before: Story) -> Bool {
+  link.relation == source.relation
+    and before.labels.get(Int(link.parent)) == source.label
+    and if source.relation is :follow_up {
+      link.route is :direct
+    } else if source.via is some(handle) {
+      link.route is :via(list) and before.lists.get(Int(list))?.contact.handle == handle
+    } else {
+      before.post.is_first_route(sender, link.parent, link.route)
+    }
 }
 
-// Whether an answer is made from a copy that its sender holds, and that `via` allows.
-spec fn is_copy_chosen(link: Link, via: Text?, sender: PersonId, before: Story) -> Bool {
-  is_in_inbox = before.post.has_copy_in(sender, :inbox, link.parent, link.route)
-  is_in_sent = before.post.has_copy_in(sender, :sent, link.parent, link.route)
-  if link.relation is :follow_up { return is_in_sent }
-  if via is some(handle) {
-    return is_in_inbox
-      and link.route is :via(list)
-      and before.lists.get(Int(list))?.contact.handle == handle
-  }
-
-  if before.post.has_copy_in(sender, :inbox, link.parent, :direct) { return link.route is :direct }
-  if before.post.has_in(sender, :inbox, link.parent) { is_in_inbox } else { is_in_sent }
+spec fn is_named_by(draft: Draft, named: Named, before: Story) -> Bool {
+  (every handle, who in before.by_handle {
+    named.to.has(who) == draft.to.has(handle) and named.cc.has(who) == draft.cc.has(handle)
+  })
+    and (every at, person in before.people {
+      named.bcc.has(PersonId(at)) == draft.bcc.has(person.handle)
+    })
+    and every list in before.lists { not draft.bcc.has(list.contact.handle) }
 }
 
-// Whether one person or list is in To and in Cc just as `draft` says.
+// Whether each person and each list is in To and in Cc just as `draft` says.
+spec fn is_heading_of(heading: Heading, draft: Draft, link: Link?, before: Story) -> Bool {
+  every handle, who in before.by_handle { is_shown_as(heading, draft, link, before, who, handle) }
+}
+
 spec fn is_shown_as(
-  after: Story,
-  id: MessageId,
+  heading: Heading,
   draft: Draft,
+  link: Link?,
+  before: Story,
   who: Recipient,
   handle: Text,
 ) -> Bool {
-  heading = after.post.heading(id)
   is_named = draft.to.has(handle) or draft.cc.has(handle) or draft.bcc.has(handle)
   var is_in_to = draft.to.has(handle), is_in_cc = draft.cc.has(handle)
-  if not is_named and draft.source is some(source) and after.post.link(id) is some(link) {
-    original = after.post.heading(link.parent)
+  if not is_named and draft.source is some(source) and link is some(known) {
+    original = before.post.heading(known.parent)
     match source.relation {
       :reply => {
-        is_in_to = if link.route is :via(list) and after.lists.get(Int(list))?.reply_to == :list {
+        is_in_to = if known.route is :via(list) and before.lists.get(Int(list))?.reply_to == :list {
           who == :list(list)
         } else {
           who == :person(original.sender)
         }
 
-        is_in_cc = source.is_to_all
-          and not is_in_to
-          and handle != draft.sender
-          and (original.to.has(who) or original.cc.has(who))
+        is_in_cc =
+          source.is_to_all and not is_in_to and handle != draft.sender and original.shows(who)
       }
       :follow_up => {
         is_in_to = original.to.has(who)
@@ -145,6 +148,8 @@ spec fn is_delivered_as(
   heading = after.post.heading(id)
   after.post.has_blind_copy(person, id) == draft.bcc.has(handle)
     and after.post.has_in(person, :sent, id) == (handle == draft.sender)
+    and after.post.has_in(person, :inbox, id)
+      == (any route: Route { after.post.has_copy_in(person, :inbox, id, route) })
     and after.post.has_copy_in(person, :inbox, id, :direct)
       == (heading.shows(:person(person)) or draft.bcc.has(handle))
     and every list: ListId {

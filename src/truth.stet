@@ -4,7 +4,7 @@ import json { Json }
 import time
 import unicode
 import ./links { Finding, Verdict }
-import ./post { Folder, Holding, MessageId, PersonId, Relation, Route }
+import ./post { CopyId, Folder, Holding, MessageId, PersonId, Relation }
 import ./story { Story }
 import ./trees { Node }
 
@@ -75,6 +75,29 @@ spec fn lists_folder(labels: [Text], played: Story, owner: PersonId, folder: Fol
     }
 }
 
+spec fn names_copy(written: StoredCopy, played: Story, stored: CopyId) -> Bool {
+  played.labels.get(Int(stored.message)) == written.label and match stored.route {
+    :direct => written.list is none
+    :via(list) =>
+      written.list is some(handle) and played.lists.get(Int(list))?.contact.handle == handle
+  }
+}
+
+// Whether `copies` has the label and the list of each copy in a person's inbox, and of no other.
+spec fn lists_copies(copies: [StoredCopy], played: Story, owner: PersonId) -> Bool {
+  (every written in copies {
+    any stored: CopyId {
+      played.post.has_copy_in(owner, :inbox, stored.message, stored.route)
+        and names_copy(written, played, stored)
+    }
+  })
+    and every stored: CopyId {
+      if played.post.has_copy_in(owner, :inbox, stored.message, stored.route) {
+        any written in copies { names_copy(written, played, stored) }
+      }
+    }
+}
+
 spec fn reports(written: JudgedLink, played: Story, found: Finding) -> Bool {
   played.labels.get(Int(found.message)) == written.message
     and played.labels.get(Int(found.link.parent)) == written.parent
@@ -96,6 +119,7 @@ pub fn of(played: Story) -> Truth {
   claim every at, held in result.mailboxes {
     held.person == played.people[at].handle
       and lists_folder(held.inbox, played, PersonId(at), :inbox)
+      and lists_copies(held.inbox_copies, played, PersonId(at))
       and lists_folder(held.sent, played, PersonId(at), :sent)
   }
 
@@ -135,6 +159,7 @@ fn entry(played: Story, id: MessageId) -> Entry {
 
 fn mailbox(played: Story, owner: PersonId) -> Mailbox {
   claim lists_folder(result.inbox, played, owner, :inbox)
+  claim lists_copies(result.inbox_copies, played, owner)
   claim lists_folder(result.sent, played, owner, :sent)
 
   inbox = played.post.holdings(owner, :inbox)
@@ -143,9 +168,7 @@ fn mailbox(played: Story, owner: PersonId) -> Mailbox {
     person: played.person(owner).handle,
     address: played.person(owner).address,
     inbox: labels_of(played, inbox),
-    inbox_copies: inbox.flat_map(
-      held => held.routes.map(route => stored_copy(played, held.message, route))
-    ),
+    inbox_copies: post.copies_in(inbox).map(stored => stored_copy(played, stored)),
     sent: labels_of(played, sent),
     links: links.findings(played, owner).map(found => judged(played, found)),
     header_threads: links.header_threads(played, sent, inbox)
@@ -157,7 +180,10 @@ fn labels_of(played: Story, holdings: [Holding]) -> List<Text> {
   holdings.map(held => copy played.label(held.message))
 }
 
-fn stored_copy(played: Story, id: MessageId, route: Route) -> StoredCopy {
+fn stored_copy(played: Story, stored: CopyId) -> StoredCopy {
+  claim names_copy(result, played, stored)
+
+  CopyId { message: id, route } = stored
   sent = played.message(id)
   StoredCopy {
     label: played.label(id),
