@@ -28,7 +28,7 @@ A statement begins at the margin, and a `#` at the start of a word begins a comm
 |-|-|
 | `person ann ["Name"] [<address>] [uses PROGRAM] [zone +01:00]` | By default she's `Ann <ann@example.com>`, on `standard`, in UTC |
 | `ann sends "Subject" to bob, cat` | Begins a conversation |
-| `bob replies to LABEL` | Answers the sender of a message that he received and still has |
+| `bob replies to LABEL` | Answers the sender, or the Reply-To, of a message that he received and still has |
 | `bob replies all to LABEL` | The same, with the other visible recipients in Cc |
 | `ann follows up LABEL` | Answers her own message, to the same To and Cc |
 | `bob forwards LABEL to dan` | Passes on a message that he has |
@@ -36,6 +36,8 @@ A statement begins at the margin, and a `#` at the start of a word begins a comm
 | `start 2024-03-04T09:00:00Z` | Sets the time of the first message |
 | `wait 2h30m` | Adds to the five minutes between messages |
 | `program NAME [like PROGRAM]` | Declares a mail program, with its habits indented below |
+| `mailing-list dev ["Name"] [<address>]` | Declares a list, with a person's defaults and its settings indented below |
+| `cat joins dev`, `cat leaves dev` | Changes who gets the list's later mail, and takes no time |
 
 Any message can begin with `LABEL:`, and end with `to`, `cc` and `bcc` lists. An answer or a forward can also end with `subject "New subject"`. The output calls a message without a label by its number, as in `#3`.
 
@@ -59,18 +61,43 @@ Any message can begin with `LABEL:`, and end with `to`, `cc` and `bcc` lists. An
 | `link-forwards` | `no` | `yes` gives forwards reply headers too |
 | `mailer`, `signature` | `""` | Any text, for X-Mailer and for a line below the typed text |
 
+## Mailing lists
+
+    mailing-list dev "Developers" <dev@lists.example>
+      members ann, bob
+      tag "[dev]"
+      reply-to list
+
+    plan: ann sends "Lunch" to dev cc bob
+    bob replies to plan via dev
+
+| Setting | By default | Other choices |
+|-|-|-|
+| `members` | Nobody | People, as in `ann, bob` |
+| `tag` | `""` | Text that goes before the subject, unless the subject contains it |
+| `footer` | `""` | Text that ends the message, after a blank line |
+| `reply-to` | `sender` | `list` adds a Reply-To that names the list |
+| `message-id` | `keep` | `replace` gives the list's copy its own Message-ID |
+
+Anyone may name a list in `to` or `cc`, but not in `bcc`. Each member, the sender too, gets the list's copy, which also has List-Id and List-Post headers. Someone who's reached in several ways gets a copy for each: the direct one first, and then the lists' in the order of To and Cc. Deleting a message removes them all. A list has no mailbox, can't act and can't be a member.
+
+A reply or a forward is made from the person's first copy in their Inbox, or else from the one in Sent. Ending it with `via dev` picks their copy from that list. A follow-up always uses the copy in Sent.
+
 ## Output
 
 - **mailboxes/NAME/** has Inbox.mbox and Sent.mbox, in the mboxrd form, or is a Maildir with a .Sent folder. Only the copy in Sent has a Bcc header.
 - **conversations.txt** is an outline of the true trees.
-- **links.txt** judges the link from each message in each mailbox to its true parent. It also groups the mailbox into the threads that its In-Reply-To and References headers can rebuild.
-- **truth.json** has all of that for your tests. Each of its `conversations` has `messages`, with `label`, `message_id`, `sender`, `date`, `subject`, `parent` and `relation`. Each of its `mailboxes` has `person`, `address`, `inbox`, `sent`, `links` and `header_threads`.
+- **links.txt** judges the link from each message in each mailbox to its true parent. It also groups the mailbox into the threads that its In-Reply-To and References headers can rebuild. Those go by Message-ID, so a message is listed in each thread that has a copy of it.
+- **truth.json** has all of that for your tests. Each of its `conversations` has `messages`, with `label`, `message_id`, `sender`, `date`, `subject`, `parent` and `relation`. Each of its `mailboxes` has `person`, `address`, `inbox`, `inbox_copies`, `sent`, `links` and `header_threads`. A tree has a message's id and subject as they were sent, and `inbox` has each label once. `inbox_copies` has each stored copy, in order, with `label`, `list` (null for a direct copy), `message_id` and `subject`.
 
 | A link's `verdict` | Meaning |
 |-|-|
-| `recoverable` | The message's headers name its parent, and this mailbox holds the parent |
-| `parent_missing` | They name the parent, but it isn't here. `nearest_ancestor` is the newest message that they name and that is here, if any |
+| `recoverable` | The message's headers name its parent, and this mailbox holds a copy with that very id |
+| `id_changed` | They name the parent, but it's here only under other ids, since a list replaced one |
+| `parent_missing` | They name the parent, but it isn't here |
 | `headers_dropped` | They don't name the parent |
+
+For `id_changed` and `parent_missing`, `nearest_ancestor` is the newest message that the headers name by an id that is here, if any.
 
 Full quoting makes a long thread large: one that's 300 replies deep takes 100 MB of disk, and 1,000 deep takes 3 GB, and 2 GB of memory. With `quote nothing` and `references ends`, it grows only in step with its length.
 
@@ -79,23 +106,26 @@ Full quoting makes a long thread large: one that's 300 replies deep takes 100 MB
 The proofs begin with a statement that has been parsed. They end with the composed messages, the list of what each folder holds, and the answers that truth.json is encoded from. They don't rule out a panic or an endless loop.
 
 Proved:
-- **Statements.** One that's accepted changes who holds what as it says, and leaves earlier messages as they were. A message goes to exactly the people that its line names or implies, as a child of the message that it names. A deletion takes only that person's copies. A label stands for one message, and a handle for one person.
-- **Folders.** A folder lists exactly the messages that its owner sent or received and didn't delete, once each.
-- **Blind copies.** The sender's own copy has exactly the Bcc list that was sent. A received copy has none, and nobody who gets a blind copy is in that message's To or Cc. An answer is filled in only with people that the original showed.
-- **Replies.** A reply is accepted only from someone who received the parent and still has it.
+- **Statements.** One that's accepted changes who holds what as it says, and leaves earlier messages as they were. A message goes to exactly the people and lists that its line names or implies, as a child of the message that it names. A deletion takes only that person's copies. A label stands for one message, and a handle for one person or one list.
+- **Lists.** A person gets a list's copy exactly when the message is sent to that list while they're a member. Only declaring, joining and leaving change who's a member, and they leave earlier mail alone. A list is never a sender, a member or in Bcc.
+- **Folders.** A folder lists exactly the messages that its owner sent or received and didn't delete, once each, with every copy that came there and no other.
+- **Blind copies.** The sender's own copy has exactly the Bcc list that was sent. A received copy has none, and nobody who gets a blind copy is in that message's To or Cc. An answer is filled in only with people and lists that the original showed, or with the list whose copy it answers.
+- **Replies.** A reply is accepted only from someone who received the parent and still has it. A reply, follow-up or forward is linked to a copy that its sender holds. That's the one that `via` names, or else the direct one if they got it, or else a list's if they got any. A reply to a copy from a `reply-to list` list goes to that list in place of the sender.
 - **Composed messages.** Each has the From, To and Cc that it was delivered by, and a time in whole seconds that's later than the one before. Its reply headers may be dropped, but they never name a wrong parent or anything that isn't an ancestor.
-- **Links.** Each link in a mailbox is judged once, with the verdict in the table above. `nearest_ancestor` is the newest message that the headers name and the mailbox holds, and it's a true ancestor.
+- **Links.** Each link in a mailbox is judged once, with the verdict in the table above. `nearest_ancestor` is the newest message that the headers name by an id that the mailbox holds, and it's a true ancestor.
 - **Trees.** Each message is in one tree, once, directly under its true parent.
-- **Answers.** They have those trees, folders and verdicts, under the right labels, with each message's sender, date and subject.
+- **Answers.** They have those trees, folders and verdicts, under the right labels, with each message's sender, date and subject. `inbox_copies` has the label and the list of each copy in the inbox, and of no other.
 
 Only tested:
 - Parsing a script, passing its statements on one by one, and that a valid script is accepted.
 - Turning messages, folders and answers into mail text and files. That includes Message-IDs, and putting each copy in the right person's file.
 - That `start` and `wait` set the right time, and that a message follows the habits of its sender's program, including which reply headers it keeps.
-- That nobody is listed twice in To, Cc or Bcc.
-- Typed text, subjects, quoting and attachments, and so that no blind copy shows in a quoted or forwarded message.
-- The threads by headers, the order of a message's children, and in truth.json the addresses, the Message-IDs and the order of the folders' labels.
+- That nobody is listed twice in To, Cc or Bcc, and that no copy is stored or listed twice.
+- The order of a person's copies from several lists, and so which of those is answered without `via`.
+- What a list changes in its copy, and that no copy's text shows who's a member.
+- Typed text, subjects, quoting and attachments, and so that they come from the right copy, and that no blind copy shows in a quoted or forwarded message.
+- The threads by headers, the order of a message's children, and in truth.json the addresses, the Message-IDs, the copies' subjects, and the order of the folders' labels and copies.
 
-Generated scripts are compared with a plain model. They're also played with a spy who gets a blind copy of everything, and who forwards, replies and deletes. Nobody else's inbox may differ by a byte, apart from the messages that the spy sends them, which name the spy only as their sender. Python's mail library reads back the built program's output in both formats, attachments included.
+Generated scripts are compared with a plain model. They're also played with a spy who gets a blind copy of everything, and who forwards, replies and deletes. Nobody else's inbox may differ by a byte, apart from the messages that the spy sends them, which name the spy only as their sender. Nor may anyone else's mailbox differ when a spy joins every list. Python's mail library reads back the built program's output in both formats, attachments included.
 
-Checked at run time: that a wait isn't negative, and that a link or a deletion names a message that exists.
+Checked at run time: that a wait isn't negative, that a link or a deletion names a message that exists, and that a list's copy is of a message that went to that list.
