@@ -99,7 +99,7 @@ A reply or a forward is made from the person's first copy in their Inbox, or els
 
 For `id_changed` and `parent_missing`, `nearest_ancestor` is the newest message that the headers name by an id that is here, if any.
 
-Full quoting makes a long thread large: one that's 300 replies deep takes 100 MB of disk, and 1,000 deep takes 3 GB, and 2 GB of memory. With `quote nothing` and `references ends`, it grows only in step with its length.
+Full quoting makes a long thread large: one that's 300 replies deep takes 100 MB of disk, and 1,000 deep takes 3 GB, and 2 GB of memory. With `quote nothing` and `references ends`, it grows only in step with its length. A list multiplies its mail: 1,000 messages to 2,000 members take 2 GB of disk, and 2 GB of memory.
 
 ## What's proved, and what's tested
 
