@@ -33,7 +33,7 @@ pub fn compose(window: Window, program: Habits, earlier: [Message]) -> Message {
   }
 
   var composed = Message {
-    id: "",
+    unique_id: "",
     sent_at: window.sent_at,
     sender: window.sender,
     to: window.to,
@@ -52,7 +52,7 @@ pub fn compose(window: Window, program: Habits, earlier: [Message]) -> Message {
 
   composed.subject = subjects.shortened(window.subject else composed.subject, program)
   composed.list_copies = window.lists.map(((list, settings)) => ListCopy { list, settings })
-  composed.id = message.new_id(composed, parent_id, earlier)
+  composed.unique_id = message.new_id(composed, parent_id, earlier)
   composed.add_list_ids()
   composed
 }

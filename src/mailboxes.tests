@@ -278,7 +278,7 @@ test "each folder has the model's messages, addressed as in the model" (steps: L
       for position, (at, stored) in expected {
         head = mime.Headers.parse(found[position])
         mail = model.mails[at]
-        expect (ids(head, "Message-ID") == [played.messages[at].id])
+        expect (ids(head, "Message-ID") == [played.messages[at].unique_id])
           == (stored.group?.replaces_id != true)
         expect head.get_text("List-Post")
           == stored.group.map(group => "<mailto:{group.name}@example.com>")

@@ -12,7 +12,7 @@ import ./subjects
 // A message as its sender wrote it, which is what a direct copy has. It has no place for blind
 // copies or a list's members, so quoting it can't reveal one.
 pub data Message {
-  id: Text,  // The Message-ID, without its angle brackets.
+  unique_id: Text,  // An id that's made for this message alone, without angle brackets.
   sent_at: Moment,
   sender: Person,
   to: List<Person>,
@@ -41,8 +41,9 @@ pub fn Message.has_own_id(self, route: Route) -> Bool {
   @list_copy(route) is some(relayed) and relayed.own_id is not none
 }
 
+// The Message-ID that one copy shows.
 pub fn Message.id_of(self, route: Route) -> Str {
-  if @list_copy(route) is some(relayed) and relayed.own_id is some(own) { own } else { @id }
+  if @list_copy(route) is some(relayed) and relayed.own_id is some(own) { own } else { @unique_id }
 }
 
 pub fn Message.subject_of(self, route: Route) -> Text {
@@ -83,7 +84,7 @@ pub fn Message.add_list_ids(edit self) {
   for edit relayed in @list_copies {
     list = relayed.settings.contact
     if relayed.settings.message_id is :replace {
-      relayed.own_id = hashed_id(@sent_at, "{@id} {list.address}", list)
+      relayed.own_id = hashed_id(@sent_at, "{@unique_id} {list.address}", list)
     }
   }
 }
@@ -96,8 +97,8 @@ fn hashed_id(sent_at: Moment, contents: Str, issuer: Person) -> Text {
   "{digits}.{codec.hex(hash[..8])}@{domain else panic("an address was checked when it was read")}"
 }
 
-// The id without its domain. These names sort by time.
-pub fn Message.unique_name(self) -> Str { @id.cut('@').0 }
+// The unique id without its domain. These names sort by time.
+pub fn Message.unique_name(self) -> Str { @unique_id.cut('@').0 }
 
 // A name for one copy's file. A message's copies may share an id, so those from lists are numbered.
 // These names sort in the order of delivery.

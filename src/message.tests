@@ -8,7 +8,7 @@ fn direct(number: Size) -> CopyId { CopyId { message: MessageId(number) } }
 
 fn lunch() -> Message {
   Message {
-    id: "1@lee.example",
+    unique_id: "1@lee.example",
     sent_at: Moment.epoch(),
     sender: ann,
     to: [bob],
@@ -57,8 +57,8 @@ test "an id has the time, a hash of the contents and the sender's domain" {
 }
 
 test "an attached message is whole, with its own attachment and no blind copies" {
-  inner = Message { ..lunch(), id: "2@lee.example", lines: ["See."], attachment: direct(0) }
-  outer = Message { ..lunch(), id: "3@lee.example", lines: ["Look."], attachment: direct(1) }
+  inner = Message { ..lunch(), unique_id: "2@lee.example", lines: ["See."], attachment: direct(0) }
+  outer = Message { ..lunch(), unique_id: "3@lee.example", lines: ["Look."], attachment: direct(1) }
   all = [lunch(), inner, outer]
 
   (part, errors) = mime.parse(copy_text(outer, :direct, [bob], all), mime.Limits {})
@@ -67,17 +67,26 @@ test "an attached message is whole, with its own attachment and no blind copies"
 }
 
 test "reply headers name messages by their ids" {
-  all = [lunch(), Message { ..lunch(), id: "2@lee.example" }]
+  all = [lunch(), Message { ..lunch(), unique_id: "2@lee.example" }]
   reply_headers = ReplyHeaders { in_reply_to: direct(1), references: [direct(0), direct(1)] }
 
-  expect copy_text(Message { ..lunch(), id: "3@lee.example", reply_headers }, :direct, [], all)
-    .contains("\nIn-Reply-To: <2@lee.example>\nReferences: <1@lee.example> <2@lee.example>\n")
+  expect copy_text(
+    Message { ..lunch(), unique_id: "3@lee.example", reply_headers },
+    :direct,
+    [],
+    all,
+  ).contains("\nIn-Reply-To: <2@lee.example>\nReferences: <1@lee.example> <2@lee.example>\n")
 }
 
 test "a line that looks like a boundary doesn't end its part" {
   line = "--=_2" + each("", "--")
   inner = Message { ..lunch(), lines: ["Noon?", line] }
-  outer = Message { ..lunch(), id: "2@lee.example", lines: ["See.", line], attachment: direct(0) }
+  outer = Message {
+    ..lunch(),
+    unique_id: "2@lee.example",
+    lines: ["See.", line],
+    attachment: direct(0),
+  }
 
   (part, errors) = mime.parse(copy_text(outer, :direct, [], [inner]), mime.Limits {})
   expect errors.is_empty() and part.body_parts("text/plain")[0].text_strict() == "See.\n{line}\n"
@@ -160,7 +169,7 @@ test "any footer ends the text, and leaves an attachment alone" {
   footer = each("Bye", "Tschüss", "--=_2", "x".repeat(999))
   outer = Message {
     ..lunch_for(MailingList { ..busy_dev, footer }),
-    id: "2@lee.example",
+    unique_id: "2@lee.example",
     attachment: direct(0),
   }
 

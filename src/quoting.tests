@@ -7,7 +7,7 @@ const ann = Person { handle: "ann", name: "Ann", address: "ann@example.com" }
 const bob = Person { handle: "bob", name: "Bob", address: "bob@example.com" }
 
 const original = Message {
-  id: "1@example.com",
+  unique_id: "1@example.com",
   sent_at: Moment.epoch(),
   sender: ann,
   to: [bob],

@@ -115,7 +115,7 @@ test "programs are declared once, before they're used" {
 test "a reply has another Message-ID when another program sends it" {
   ids = ["gmail", "old-phone"].map(program => {
     people = "person ann\nperson bob uses {program}\n"
-    copy play(people + "a: ann sends \"Lunch\" to bob\nbob replies to a").messages[1].id
+    copy play(people + "a: ann sends \"Lunch\" to bob\nbob replies to a").messages[1].unique_id
   })
 
   expect ids[0] != ids[1]
@@ -199,7 +199,7 @@ test "a tag is added after the sender's subject limit, and each list gives its o
   expect sent.subject_of(:via(ListId(0))) == "[dev] Something else altogether, and"
 
   ids = sent.list_copies.map(relayed => sent.id_of(:via(relayed.list)))
-  expect Set.of(ids).size == 3 and ids[2] == sent.id
+  expect Set.of(ids).size == 3 and ids[2] == sent.unique_id
 }
 
 const two_lists = cast + """

@@ -148,7 +148,7 @@ fn entry(played: Story, id: MessageId) -> Entry {
   link = played.post.link(id)
   Entry {
     label: played.label(id),
-    message_id: "<{sent.id}>",
+    message_id: "<{sent.id_of(:direct)}>",
     sender: sent.sender.handle,
     date: time.Timestamp.of(sent.sent_at),
     subject: sent.subject,

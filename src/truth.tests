@@ -39,13 +39,13 @@ test "the JSON has the same answers" {
   expect messages.item(0).json().contains(`"parent":null,"relation":null`)
   expect json.encode(messages.item(1).decode<Entry>())
     == `{"label":"b","message_id":"<`
-      + played.messages[1].id
+      + played.messages[1].unique_id
       + `>","sender":"cat",`
       + `"date":"2024-01-08T09:05:00Z","subject":"Re: Lunch","parent":"a","relation":"reply"}`
   expect json.encode(written.root().decode<Truth>().mailboxes[0])
     == `{"person":"ann","address":"ann@example.com","inbox":["late"],"inbox_copies":[`
       + `{"label":"late","list":null,"message_id":"<`
-      + played.messages[3].id
+      + played.messages[3].unique_id
       + `>","subject":"Re: Re: Lunch"}],"sent":["a","c"],"links":[`
       + `{"message":"c","parent":"b","verdict":"parent_missing","nearest_ancestor":"a"},`
       + `{"message":"late","parent":"c","verdict":"headers_dropped","nearest_ancestor":null}],`
