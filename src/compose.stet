@@ -34,6 +34,7 @@ pub fn compose(window: Window, program: Habits, earlier: [Message]) -> Message {
 
   var composed = Message {
     unique_id: "",
+    fixed_id: if program.message_id is :fixed { message.fixed_id(window.sender) } else { none },
     sent_at: window.sent_at,
     sender: window.sender,
     to: window.to,

@@ -13,6 +13,7 @@ pub data Habits {
   writes_in_reply_to: Bool = true,
   references: References = :full,
   links_forwards: Bool = false,  // Whether a forward has reply headers too.
+  message_id: IdChoice = :new,
 }
 
 pub type SubjectLimit = Int where it >= 1
@@ -39,6 +40,11 @@ pub type References =
   | ends     // The first that the parent lists, and the parent.
   | parent   // Only the parent.
   | nothing  // It leaves the header out.
+
+// Which Message-ID a program puts on what it sends.
+pub type IdChoice =
+  | new    // Another for each message.
+  | fixed  // The same for all of one person's messages.
 
 // Applies one of the indented lines below `program`.
 pub fn Habits.set(edit self, setting: Line) {
@@ -69,6 +75,8 @@ pub fn Habits.set(edit self, setting: Line) {
       line.word_as(one_of(References.all.map(choice => choice.name)), References.from_name)
   } else if line.eat("link-forwards") {
     @links_forwards = read_yes_or_no(edit line)
+  } else if line.eat("message-id") {
+    @message_id = line.word_as(one_of(IdChoice.all.map(choice => choice.name)), IdChoice.from_name)
   } else {
     fail line.expected("a habit, such as 'quote', 'prefixes' or 'references'")
   }

@@ -16,7 +16,8 @@ test "each setting changes one habit" {
   expect after("in-reply-to no") == Habits { writes_in_reply_to: false }
   expect after("references ends") == Habits { references: :ends }
   expect after("link-forwards yes") == Habits { links_forwards: true }
-  expect after(each("", "# a comment", "subject-limit no")) == Habits {}
+  expect after("message-id fixed") == Habits { message_id: :fixed }
+  expect after(each("", "# a comment", "subject-limit no", "message-id new")) == Habits {}
 }
 
 expect after(each("subject-limit 0", "color red", "quote", "in-reply-to no no")) fails Mistake {
@@ -27,4 +28,9 @@ expect after(each("subject-limit 0", "color red", "quote", "in-reply-to no no"))
 expect after("forward sideways") fails Mistake {
   line: 7,
   message: "expected one of inline, attached, but found 'sideways'",
+}
+
+expect after(each("message-id", "message-id keep", "message-id Fixed")) fails Mistake {
+  line: 7,
+  ..,
 }

@@ -1,5 +1,7 @@
 // These tests run the real main on a simulated machine.
+import codec
 import json
+import sha256
 import extra/mbox
 import extra/mime
 import server/scenarios { CommandResult, check_all_or_nothing, read_file, run_command, write_file }
@@ -259,5 +261,137 @@ test "a mistake about a list writes nothing" with scenarios {
     expect run_command("s.mail out")
       == CommandResult { exit_code: 1, stderr: "mailplay: s.mail:{problem}\n" }
     expect read_file("out/truth.json") is none
+  })
+}
+
+const scanner = """
+  program scanner
+    message-id fixed
+  person scan <copier@office.example> uses scanner
+  person bob
+
+  """
+
+const scanner_id = "<scan.fixed@office.example>"
+
+fn ids_in(path: Str) -> List<Text> { messages_in(path).map(text => header(text, "Message-ID")) }
+
+// Each conversation's labels and ids, as truth.json has them.
+fn written_trees() -> List<List<(Text, Text)>> {
+  written = read_file("out/truth.json") else panic("truth.json is missing")
+  json.decode<Truth>(written).conversations
+    .map(tree => tree.messages.map(entry => (entry.label, entry.message_id)))
+}
+
+test "an answer names a fixed id as it would any other" with scenarios {
+  with_tool(() => {
+    answers = play_script(scanner + "doc: scan sends \"Scan 1\" to bob\nok: bob replies to doc\n")
+    expect ids_in(each("scan/Sent", "bob/Inbox")) == [scanner_id]
+    expect written_trees()[0][0] == ("doc", scanner_id)
+
+    reply = messages_in("scan/Inbox")[0]
+    expect header(reply, "In-Reply-To") == scanner_id and header(reply, "References") == scanner_id
+    expect answers.map(held => held.verdicts()) == ["ok recoverable", "ok recoverable"]
+  })
+}
+
+test "'like' passes a fixed id on, and each person has their own" with scenarios {
+  with_tool(() => {
+    _ = play_script("""
+      program form like outlook
+        message-id fixed
+      program kiosk like form
+      program mended like form
+        message-id new
+      person ann uses form
+      person bob uses kiosk
+      person cat uses mended
+      person dan
+      a: ann sends "A" to dan
+      b: bob sends "B" to dan
+      c: cat sends "C" to dan
+      """)
+    ids = ids_in("dan/Inbox")
+    expect ids[..2] == ["<ann.fixed@example.com>", "<bob.fixed@example.com>"]
+    expect ids[2].strip_prefix("<20240108091000.") is some(rest)
+      and rest.strip_suffix("@example.com>") is some(hash)
+      and codec.from_hex(hash)?.size == 8
+  })
+}
+
+test "a program can't have a list's message-id, nor a list a program's" with scenarios {
+  (script, problem) = each(
+    (
+      "program scanner\n  quote nothing\n  message-id replace\nperson ann uses scanner\n",
+      "3: expected one of new, fixed, but found 'replace'",
+    ),
+    (
+      "person ann\nmailing-list dev\n  members ann\n  message-id fixed\n",
+      "4: expected 'keep' or 'replace', but found 'fixed'",
+    ),
+  )
+
+  with_tool(() => {
+    write_file("s.mail", script)
+    expect run_command("s.mail out")
+      == CommandResult { exit_code: 1, stderr: "mailplay: s.mail:{problem}\n" }
+    expect read_file("out/truth.json") is none
+  })
+}
+
+test "a Maildir keeps each message that has a fixed id, in the order of delivery" with scenarios {
+  with_tool(() => {
+    sends = ["C", "A", "B"].map(subject => "scan sends \"{subject}\" to bob\n")
+    _ = play_script(scanner + sends.join(""), "--format maildir")
+    expect maildir_of("bob").map(text => "{header(text, "Subject")} {header(text, "Message-ID")}")
+      == ["C {scanner_id}", "A {scanner_id}", "B {scanner_id}"]
+  })
+}
+
+test "messages with one fixed id can be attached inside each other" with scenarios {
+  with_tool(() => {
+    _ = play_script(
+      scanner.replace("program scanner", "program scanner like mutt") + """
+        a: scan sends "Scan" to bob
+        b: scan forwards a to bob
+        c: scan forwards b to bob
+        """
+    )
+    inbox = messages_in("bob/Inbox")
+    expect header(inbox[1], "Content-Type") != header(inbox[2], "Content-Type")
+    for at in 1..3 {
+      (part, errors) = mime.parse(inbox[at], mime.Limits {})
+      expect errors.is_empty()
+        and part.attachments()[0].decoded_body_strict() == inbox[at - 1].bytes
+    }
+  })
+}
+
+// The hash is of what was written before programs had the habit `message-id`.
+test "a script without a fixed id keeps its bytes" with scenarios {
+  script = """
+    program mine like gmail
+    person ann uses mine
+    person bob uses mutt
+    person cat uses outlook
+    mailing-list dev
+      members bob, cat
+      message-id replace
+    plan: ann sends "Lunch" to dev bcc cat
+    yes: bob replies all to plan
+    fwd: bob forwards yes to ann
+    ann replies to fwd cc cat
+    """.replace("gmail\n", each("gmail\n", "gmail\n  message-id new\n"))
+
+  with_tool(() => {
+    _ = play_script(script)
+    paths = ["truth.json", "links.txt", "conversations.txt"].map(name => "out/{name}")
+      + ["ann", "bob", "cat"].flat_map(who => {
+        ["Inbox", "Sent"].map(folder => "out/mailboxes/{who}/{folder}.mbox")
+      })
+
+    written = paths.map(path => read_file(path) else panic("{path} is missing"))
+    expect codec.hex(sha256.sha256(written.join("")))
+      == "c06c353cc1a6c7b1668d7a897d69ea6bb4354ca68ca6947f2c63c08b3a222589"
   })
 }

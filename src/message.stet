@@ -12,7 +12,8 @@ import ./subjects
 // A message as its sender wrote it, which is what a direct copy has. It has no place for blind
 // copies or a list's members, so quoting it can't reveal one.
 pub data Message {
-  unique_id: Text,  // An id that's made for this message alone, without angle brackets.
+  unique_id: Text,         // An id that's made for this message alone, without angle brackets.
+  fixed_id: Text? = none,  // The Message-ID that's shown in its place, if the program reuses one.
   sent_at: Moment,
   sender: Person,
   to: List<Person>,
@@ -43,7 +44,8 @@ pub fn Message.has_own_id(self, route: Route) -> Bool {
 
 // The Message-ID that one copy shows.
 pub fn Message.id_of(self, route: Route) -> Str {
-  if @list_copy(route) is some(relayed) and relayed.own_id is some(own) { own } else { @unique_id }
+  if @list_copy(route) is some(relayed) and relayed.own_id is some(own) { return own }
+  if @fixed_id is some(fixed) { fixed } else { @unique_id }
 }
 
 pub fn Message.subject_of(self, route: Route) -> Text {
@@ -93,8 +95,14 @@ fn hashed_id(sent_at: Moment, contents: Str, issuer: Person) -> Text {
   (to_the_second, _) = time.format(sent_at).cut('.')
   digits = to_the_second.bytes.filter(byte => byte.is_digit()).utf8_lossy()
   hash = sha256.sha256(contents)
-  (_, domain) = issuer.address.cut_last('@')
-  "{digits}.{codec.hex(hash[..8])}@{domain else panic("an address was checked when it was read")}"
+  "{digits}.{codec.hex(hash[..8])}@{domain_of(issuer)}"
+}
+
+// The one id of a person whose program reuses it.
+pub fn fixed_id(sender: Person) -> Text { "{sender.handle}.fixed@{domain_of(sender)}" }
+
+fn domain_of(contact: Person) -> Str {
+  contact.address.cut_last('@').1 else panic("an address was checked when it was read")
 }
 
 // The unique id without its domain. These names sort by time.

@@ -253,3 +253,23 @@ test "'via' needs a copy from that list" {
   expect mistake_after_list(posted + "bob deletes b\nbob replies to b via dev")
     == "11: bob has already deleted b"
 }
+
+test "no built-in program has a fixed id" {
+  for _, program in play("").programs { expect program.message_id is :new }
+}
+
+test "all that a person sends has their fixed id, with their domain as it was typed" {
+  story = play("""
+    program scanner
+      message-id fixed
+    person scan-2 "Copier" <Hall@Office.Example> uses scanner
+    person bob
+    a: scan-2 sends "Scan" to bob
+    b: bob replies to a
+    c: scan-2 replies to b
+    scan-2 follows up c
+    scan-2 forwards b to bob
+    """)
+  expect story.messages.map(sent => sent.id_of(:direct) == "scan-2.fixed@Office.Example")
+    == [true, false, true, true, true]
+}
