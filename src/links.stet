@@ -159,42 +159,47 @@ fn holds_id(played: Story, owner: PersonId, named: CopyId) -> Bool {
     .any(route => sent.id_of(route) == sent.id_of(named.route))
 }
 
-// Groups a mailbox's copies as far as their headers allow. Two copies that name the same missing id
-// are in one thread, and a message is in each thread that has a copy of it. The threads, and the
-// messages in each, are oldest first. A message's copies keep their order, with the one in Sent
-// first.
+// Groups a mailbox's copies as far as their headers allow. Two copies that have the same id, or
+// name the same missing one, are in one thread, and a message is in each thread that has a copy of
+// it. The threads, and the messages in each, are oldest first. A message's copies keep their order,
+// with the one in Sent first.
 pub fn header_threads(played: Story, sent: [Holding], inbox: [Holding]) -> List<List<MessageId>> {
   stored = post.copies_in(sent + inbox).sorted_by(one => Int(one.message))
-  held = stored.map(one => id_source(played, one))
   var groups = Groups {}
-  for id in held {
-    for named in played.message(id.message).reply_headers.ancestors() {
+  for held in stored {
+    id = id_source(played, held)
+    for named in played.message(held.message).reply_headers.ancestors() {
       groups.join(id, id_source(played, named))
     }
   }
 
-  var threads = Map<CopyId, List<MessageId>>()
-  for id in held {
-    edit thread = threads.get_or_insert(groups.leader(id), [])
-    if thread.last() != id.message { thread.push(id.message) }
+  var threads = Map<IdSource, List<MessageId>>()
+  for held in stored {
+    edit thread = threads.get_or_insert(groups.leader(id_source(played, held)), [])
+    if thread.last() != held.message { thread.push(held.message) }
   }
 
   threads.values()
 }
 
-// The copy that this one's Message-ID was made for, which is the same for all that share that id.
-fn id_source(played: Story, held: CopyId) -> CopyId {
-  if played.message(held.message).has_own_id(held.route) {
-    held
+// What a Message-ID was made for, which is the same for all the copies that share that id.
+type IdSource = one_copy(CopyId) | all_from(PersonId)
+
+fn id_source(played: Story, held: CopyId) -> IdSource {
+  sent = played.message(held.message)
+  if sent.has_own_id(held.route) {
+    :one_copy(held)
+  } else if sent.fixed_id is not none {
+    :all_from(played.post.heading(held.message).sender)
   } else {
-    CopyId { message: held.message }
+    :one_copy(CopyId { message: held.message })
   }
 }
 
-// Disjoint sets of copies. A copy with no entry leads its own.
-type Groups { toward_leader: Map<CopyId, CopyId> = Map() }
+// Disjoint sets of ids. An id with no entry leads its own.
+type Groups { toward_leader: Map<IdSource, IdSource> = Map() }
 
-fn Groups.leader(edit self, member: CopyId) -> CopyId {
+fn Groups.leader(edit self, member: IdSource) -> IdSource {
   var current = member
   while @toward_leader.get(current) is some(next) {
     after_next = @toward_leader.get(next) else next
@@ -205,7 +210,7 @@ fn Groups.leader(edit self, member: CopyId) -> CopyId {
   current
 }
 
-fn Groups.join(edit self, a: CopyId, b: CopyId) {
+fn Groups.join(edit self, a: IdSource, b: IdSource) {
   (leader_of_a, leader_of_b) = (@leader(a), @leader(b))
   if leader_of_a != leader_of_b { @toward_leader[leader_of_a] = leader_of_b }
 }

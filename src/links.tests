@@ -108,3 +108,42 @@ test "with no reply headers, each id of a message begins its own thread" {
   expect verdicts(script, cat) == [(:headers_dropped, none)]
   expect threads(script, cat) == "a b b"
 }
+
+// Ann's program has a fixed id, and she has begun two conversations.
+const two_scans = """
+  program scanner
+    message-id fixed
+  person ann uses scanner
+  person bob
+  person cat uses scanner
+  mailing-list dev
+    members bob
+    message-id replace
+  a: ann sends "Scan" to bob
+  b: ann sends "Scan" to bob
+
+  """
+
+test "a fixed id joins one sender's threads, and nobody else's" {
+  script = two_scans + "c: cat sends \"Scan\" to bob\nd: bob replies to a\ne: bob replies to b"
+  expect threads(script, bob) == "abde c"
+  expect threads(script + "\nbob deletes a, b", bob) == "c de"
+  expect verdicts(script, each(ann, bob)) == [(:recoverable, none), (:recoverable, none)]
+}
+
+test "another message with the parent's fixed id isn't the parent, or an ancestor" {
+  script = two_scans + "c: bob replies to a\nbob deletes a"
+  expect verdicts(script, bob) == [(:parent_missing, none)]
+  expect threads(script, bob) == "bc"
+
+  relayed = two_scans + "c: ann sends \"Scan\" to dev\nd: ann follows up c to bob"
+  expect verdicts(relayed, bob) == [(:id_changed, none)]
+  expect threads(relayed, bob) == "abd c"
+}
+
+test "a message that names its own fixed id isn't its own parent" {
+  script = two_scans + "c: ann follows up a\nd: ann follows up c\n"
+  expect verdicts(script, bob) == [(:recoverable, none), (:recoverable, none)]
+  expect verdicts(script + "bob deletes c", bob) == [(:parent_missing, MessageId(0))]
+  expect verdicts(script + "bob deletes a, b, c", bob) == [(:parent_missing, none)]
+}

@@ -295,6 +295,41 @@ test "an answer names a fixed id as it would any other" with scenarios {
   })
 }
 
+test "two conversations that share an id are one thread" with scenarios {
+  with_tool(() => {
+    answers = play_script(
+      scanner + "one: scan sends \"Scan 1\" to bob\ntwo: scan sends \"Scan 2\" to bob\n"
+    )
+    expect answers[1].inbox == ["one", "two"] and ids_in("bob/Inbox") == [scanner_id, scanner_id]
+    expect written_trees() == [[("one", scanner_id)], [("two", scanner_id)]]
+    expect answers[1].threads() == "(one two)"
+  })
+}
+
+test "one list keeps a fixed id, and another gives each message its own" with scenarios {
+  with_tool(() => {
+    answers = play_script(
+      scanner + """
+        person cat
+        mailing-list dev
+          members bob
+        mailing-list ops
+          members cat
+          message-id replace
+        one: scan sends "Scan" to dev, ops
+        two: scan sends "Scan" to dev, ops
+        """
+    )
+    expect ids_in("bob/Inbox") == [scanner_id, scanner_id] and answers[1].threads() == "(one two)"
+
+    replaced = ids_in("cat/Inbox")
+    expect replaced.size == 2 and replaced[0] != replaced[1] and not replaced.has(scanner_id)
+    expect answers[2].threads() == "(one) (two)"
+    expect answers[1..].map(held => held.inbox_copies.map(one => one.message_id))
+      == [[scanner_id, scanner_id], replaced]
+  })
+}
+
 test "'like' passes a fixed id on, and each person has their own" with scenarios {
   with_tool(() => {
     _ = play_script("""
