@@ -16,6 +16,13 @@ table Who | program: Str {
   eve     | "eudora"
 }
 
+fn Who.declaration(self, is_fixed: Bool) -> Text {
+  if not is_fixed { return "person {@name} uses {@program}\n" }
+  "program {@name}s like {@program}\n  message-id fixed\nperson {@name} uses {@name}s\n"
+}
+
+fn Who.fixed_id(self) -> Text { "{@name}.fixed@example.com" }
+
 table Group | replies_to_list: Bool | replaces_id: Bool {
   dev       | true                  | false
   ops       | false                 | true
@@ -113,10 +120,11 @@ data Model { script: Text, mails: List<Mail> = [], members: List<(Who, Group)> =
 
 fn is_message_line(line: Str) -> Bool { line.starts_with("m") and line.get(1) is some('0'..='9') }
 
-// Adds each step that the spec allows to the script, and expects the others to be refused.
-fn model_of(steps: [Step]) -> Model {
+// Adds each step that the spec allows to the script, and expects the others to be refused. The
+// people in `fixed` have programs with a fixed id.
+fn model_of(steps: [Step], fixed: [Who] = []) -> Model {
   var model = Model {
-    script: Who.all.map(who => "person {who.name} uses {who.program}\n").join("")
+    script: Who.all.map(who => who.declaration(fixed.has(who))).join("")
       + Group.all.map(group => group.declaration()).join(""),
   }
 
@@ -267,8 +275,11 @@ fn Model.copies_in(self, who: Who, folder: Folder) -> List<(Int, Stored)> {
   found
 }
 
-test "each folder has the model's messages, addressed as in the model" (steps: List<Step>) {
-  model = model_of(steps)
+test "each folder has the model's messages, addressed as in the model" (
+  steps: List<Step>,
+  fixed: List<Who>,
+) {
+  model = model_of(steps, fixed)
   played = story.play(model.script)
   for who in Who.all {
     for folder in Folder.all {
@@ -278,8 +289,13 @@ test "each folder has the model's messages, addressed as in the model" (steps: L
       for position, (at, stored) in expected {
         head = mime.Headers.parse(found[position])
         mail = model.mails[at]
-        expect (ids(head, "Message-ID") == [played.messages[at].unique_id])
-          == (stored.group?.replaces_id != true)
+        sent_id = if fixed.has(mail.sender) {
+          mail.sender.fixed_id()
+        } else {
+          played.messages[at].unique_id
+        }
+
+        expect (ids(head, "Message-ID") == [sent_id]) == (stored.group?.replaces_id != true)
         expect head.get_text("List-Post")
           == stored.group.map(group => "<mailto:{group.name}@example.com>")
         expect (head.get("Reply-To") is not none) == (stored.group?.replies_to_list == true)
@@ -291,8 +307,34 @@ test "each folder has the model's messages, addressed as in the model" (steps: L
   }
 }
 
-test "a blind copy of everything changes no byte of anyone else's inbox" (steps: List<Step>) {
-  script = model_of(steps).script
+test "two messages share an id only if one person sent both, with a fixed id" (
+  steps: List<Step>,
+  fixed: List<Who>,
+) {
+  model = model_of(steps, fixed)
+  played = story.play(model.script)
+  var first_with = Map<List<Text>, Int>()
+  for who in Who.all {
+    for folder in Folder.all {
+      found = copies(played, who, folder)
+      for position, (at, _) in model.copies_in(who, folder) {
+        id = ids(mime.Headers.parse(found[position]), "Message-ID")
+        first = first_with.get_or_insert(id, at)
+        sender = model.mails[at].sender
+        expect first == at
+          or (fixed.has(sender)
+            and model.mails[first].sender == sender
+            and id == [sender.fixed_id()])
+      }
+    }
+  }
+}
+
+test "a blind copy of everything changes no byte of anyone else's inbox" (
+  steps: List<Step>,
+  fixed: List<Who>,
+) {
+  script = model_of(steps, fixed).script
   with_spy = script.replace("m0:", "person spy\nm0:")
     .lines()
     .map(line => if is_message_line(line) { "{line} bcc spy" } else { line })
@@ -302,8 +344,11 @@ test "a blind copy of everything changes no byte of anyone else's inbox" (steps:
   }
 }
 
-test "a member of every list changes no byte of anyone else's mailbox" (steps: List<Step>) {
-  script = model_of(steps).script
+test "a member of every list changes no byte of anyone else's mailbox" (
+  steps: List<Step>,
+  fixed: List<Who>,
+) {
+  script = model_of(steps, fixed).script
   joins = Group.all.map(group => "spy joins {group.name}\n").join("")
   with_spy = script.replace("m0:", "person spy\n{joins}m0:")
   (plain, spied_on) = (story.play(script), story.play(with_spy))
@@ -397,8 +442,9 @@ test "a blind copy stays hidden when its reader forwards, replies and deletes" (
   steps: List<Step>,
   program: SpyProgram,
   moves: List<SpyMove>,
+  fixed: List<Who>,
 ) {
-  expect_spy_stays_hidden(with_active_spy(model_of(steps).script, program, moves))
+  expect_spy_stays_hidden(with_active_spy(model_of(steps, fixed).script, program, moves))
 }
 
 test "a blind copy stays hidden through any two moves, in each kind of program" {
@@ -421,8 +467,11 @@ test "moving someone to Bcc looks the same as dropping them, though a quotation 
   expect copies(moved, :ann, :inbox) == copies(dropped, :ann, :inbox)
 }
 
-test "the answers agree with the model and with the mail's own headers" (steps: List<Step>) {
-  model = model_of(steps)
+test "the answers agree with the model and with the mail's own headers" (
+  steps: List<Step>,
+  fixed: List<Who>,
+) {
+  model = model_of(steps, fixed)
   played = story.play(model.script)
   answers = truth.of(played)
   entries = answers.conversations.flat_map(conversation => conversation.messages)
@@ -436,7 +485,7 @@ test "the answers agree with the model and with the mail's own headers" (steps: 
       text => mime.Headers.parse(text)
     )
     held = model.copies_in(who, :inbox) + model.copies_in(who, :sent)
-    held_ids = heads.flat_map(head => ids(head, "Message-ID"))
+    held_ids = List.filled_by(held.size, at => (held[at].0, ids(heads[at], "Message-ID")[0]))
     var expected = List<(Text, Verdict)>()
     for at, mail in model.mails {
       head = heads[held.find_where(((number, _)) => number == at) else continue]
@@ -451,7 +500,7 @@ test "the answers agree with the model and with the mail's own headers" (steps: 
       is_named = ids(head, "In-Reply-To").has(parent_id) or ids(head, "References").has(parent_id)
       verdict: Verdict = if not is_named {
         :headers_dropped
-      } else if held_ids.has(parent_id) {
+      } else if held_ids.has((parent, parent_id)) {
         :recoverable
       } else if model.mails[parent].is_held_by(who) {
         :id_changed
@@ -481,6 +530,7 @@ fn with_one_change(script: Str, who: Who) -> Text {
     "in-reply-to no",
     "references parent",
     "link-forwards yes",
+    "message-id fixed",
   ]
 
   (person, uses) = ("person {who.name}", "uses {who.program}")
@@ -491,6 +541,7 @@ fn with_one_change(script: Str, who: Who) -> Text {
   script.replace("{person} {uses}", each(declarations))
 }
 
+// A fixed id is meant to be reused, so it's left out. An id that a list gives in its place isn't.
 fn expect_one_message_for_each_id(scripts: [Text]) {
   var by_id = Map<Text, List<Text>>()
   for script in scripts {
@@ -499,6 +550,7 @@ fn expect_one_message_for_each_id(scripts: [Text]) {
       routes = [Route.direct] + sent.list_copies.map(relayed => Route.via(relayed.list))
       received = routes.map(route => message.copy_text(sent, route, [], played.messages))
       for route in routes {
+        if sent.id_of(route) == "{sent.sender.handle}.fixed@example.com" { continue }
         first_seen = by_id.get_or_insert(sent.id_of(route), received)
         expect first_seen == received
       }

@@ -1,5 +1,6 @@
 #!/bin/sh
-# Runs the built program, $PROGRAM, on many people, on one very deep thread, and on a busy list.
+# Runs the built program, $PROGRAM, on many people, on one very deep thread, on a busy list, and on
+# many messages with one fixed id.
 set -eu
 
 count_messages() { cat "$1"/mailboxes/*/*.mbox | grep -c '^Message-ID: '; }
@@ -33,3 +34,11 @@ awk 'BEGIN {
 }' | "$PROGRAM" - list
 [ "$(count_messages list)" = 100200 ]
 [ "$(grep -c '"verdict": "recoverable"' list/truth.json)" = 50000 ]
+
+awk 'BEGIN {
+  print "program scanner\n  message-id fixed\nperson scan uses scanner\nperson bob"
+  for (n = 0; n < 20000; n++) print "m" n ": scan sends \"Scan " n "\" to bob\nbob replies to m" n
+}' | "$PROGRAM" - fixed
+[ "$(grep -cx 'Message-ID: <scan.fixed@example.com>' fixed/mailboxes/scan/Sent.mbox)" = 20000 ]
+grep -qx 'bob: 20,000 of 20,000 links recoverable' fixed/links.txt
+[ "$(grep 'threads by headers' fixed/links.txt | tr -cd '(')" = '((' ]

@@ -1,6 +1,6 @@
 #!/usr/bin/env python3
-# Plays long random scripts, with and without mailing lists, and reads the output with Python's mail
-# library, which shares no code with $PROGRAM.
+# Plays long random scripts, with and without mailing lists and fixed ids, and reads the output with
+# Python's mail library, which shares no code with $PROGRAM.
 # Checks every copy and every answer, in both formats.
 import email
 import email.policy
@@ -15,6 +15,7 @@ from datetime import datetime
 
 PROGRAMS = """standard thunderbird gmail apple-mail iphone outlook outlook-german mutt the-bat
     eudora old-phone helpdesk""".split()
+LINK_FORWARDS = "thunderbird gmail apple-mail iphone outlook outlook-german".split()
 NAMES = ["Ann Lee", "Okafor, Bob", "Jörg Müller", "山田 太郎", 'Dee "D" O\'Neil', "Dr. Eve"]
 NAMES += ["María José Fernández de la Cruz y Rodríguez", "Ann  Lee", "Ann\tLee"]
 SUBJECTS = ["Lunch", "Café 🥪 " * 12 + "?", "=?UTF-8?B?eA==?=", "a  b", "long " * 40 + "one", ""]
@@ -73,11 +74,14 @@ def quoted(text):
     return '"' + text.replace('"', '\\"') + '"'
 
 
-def make_script(rng, steps, lists):
-    lines = ["start 2024-01-01T00:00:00.5Z"] + [
-        f"person {who} {quoted(name)} uses {PROGRAMS[n]} zone {'+-'[n % 2]}{n:02}:30"
-        for n, (who, name) in enumerate(PEOPLE.items())
-    ]
+def make_script(rng, steps, lists, fixed):
+    lines = ["start 2024-01-01T00:00:00.5Z"]
+    for n, (who, name) in enumerate(PEOPLE.items()):
+        program = PROGRAMS[n]
+        if who in fixed:
+            lines.append(f"program fixed-{program} like {program}\n  message-id fixed")
+            program = f"fixed-{program}"
+        lines.append(f"person {who} {quoted(name)} uses {program} zone {'+-'[n % 2]}{n:02}:30")
     mails, members = [], {via: set(rng.sample(sorted(PEOPLE), 5)) for via in lists}
     for via, settings in lists.items():
         lines += [
@@ -211,10 +215,24 @@ def named_ids(message):
     return f"{message['References'] or ''} {message['In-Reply-To'] or ''}".split()
 
 
+# The copies that each message's headers were written to name, oldest first. The ids alone can't say
+# which they are, since several messages may have a fixed one.
+def named_copies(mails, entries):
+    named = {}
+    for mail in mails:
+        program, relation = program_of(mail), entries[mail.label]["relation"]
+        is_linked = relation == "reply" or (relation == "forward" and program in LINK_FORWARDS)
+        if not is_linked or program == "old-phone":
+            named[mail.label] = []
+            continue
+        kept = {"eudora": 0, "helpdesk": 1}.get(program)
+        named[mail.label] = named[mail.parent][:kept] + [(mail.parent, mail.source)]
+    return named
+
+
 # `ids` has the Message-ID of every copy that anyone holds, by its label and its list.
-def check_links(answers, held, mails, ids):
-    label_of = {message_id: label for (label, _), message_id in ids.items()}
-    held_ids = [message["Message-ID"] for mail in mails for message in held.get(mail.label, [])]
+def check_links(answers, held, mails, ids, ancestors):
+    stored = [(mail.label, one["Message-ID"]) for mail in mails for one in held.get(mail.label, [])]
     links, groups = [], []
     for mail in (mail for mail in mails if mail.label in held):
         named = named_ids(held[mail.label][0])
@@ -226,26 +244,31 @@ def check_links(answers, held, mails, ids):
         if mail.parent is None:
             assert not named
             continue
+        chain = (held[mail.label][0]["References"] or "").split() or named
+        assert named[-1:] == chain[-1:]
+        found = []
+        for copy, message_id in zip(ancestors[mail.label], chain, strict=True):
+            assert ids.get(copy, message_id) == message_id
+            if (copy[0], message_id) in stored:
+                found.append(copy[0])
         verdict, nearest = "recoverable", None
         if not named:
             verdict = "headers_dropped"
-        elif named[-1] not in held_ids:
+        elif mail.parent not in found:
             verdict = "id_changed" if mail.parent in held else "parent_missing"
-            nearest = next((label_of[one] for one in reversed(named) if one in held_ids), None)
-        if named and (mail.parent, mail.source) in ids:
-            assert named[-1] == ids[mail.parent, mail.source]
+            nearest = found[-1] if found else None
         links.append(
             dict(message=mail.label, parent=mail.parent, verdict=verdict, nearest_ancestor=nearest)
         )
     assert answers["links"] == links
-    threads = [[one for one in held_ids if one in group] for group in groups]
-    threads.sort(key=lambda thread: held_ids.index(thread[0]))
+    threads = [[one for one in stored if one[1] in group] for group in groups]
+    threads.sort(key=lambda thread: stored.index(thread[0]))
     assert answers["header_threads"] == [
-        list(dict.fromkeys(label_of[one] for one in thread)) for thread in threads
+        list(dict.fromkeys(label for label, _ in thread)) for thread in threads
     ]
 
 
-def check(script, mails, form, out):
+def check(script, mails, fixed, form, out):
     subprocess.run(
         [os.environ["PROGRAM"], "-", out, "--format", form], input=script.encode(), check=True
     )
@@ -255,7 +278,12 @@ def check(script, mails, form, out):
     assert {label: one["parent"] for label, one in entries.items()} == {
         mail.label: mail.parent for mail in mails
     }
-    assert len({one["message_id"] for one in entries.values()}) == len(mails)
+    sent_ids = [entries[mail.label]["message_id"] for mail in mails]
+    for mail, message_id in zip(mails, sent_ids):
+        if mail.sender in fixed:
+            assert message_id == f"<{mail.sender}.fixed@example.com>"
+        else:
+            assert sent_ids.count(message_id) == 1
     check_trees(out, truth, mails)
     for mail in (mail for mail in mails if mail.subject is not None):
         is_cut = program_of(mail) == "old-phone"
@@ -269,6 +297,9 @@ def check(script, mails, form, out):
         for one in answers["inbox_copies"]:
             first_seen = ids.setdefault((one["label"], one["list"]), one["message_id"])
             assert first_seen == one["message_id"]
+    for (_, via), message_id in ids.items():
+        if via and LISTS[via].message_id == "replace":
+            assert list(ids.values()).count(message_id) == 1
     for answers in truth["mailboxes"]:
         who, held, stored = answers["person"], {}, []
         for folder in ["sent", "inbox"]:
@@ -284,7 +315,7 @@ def check(script, mails, form, out):
                     shown = dict(message_id=message["Message-ID"], subject=message["Subject"] or "")
                     stored.append(dict(label=mail.label, list=via, **shown))
         assert answers["inbox_copies"] == stored
-        check_links(answers, held, mails, ids)
+        check_links(answers, held, mails, ids, named_copies(mails, entries))
 
     verdicts = {link["verdict"] for answers in truth["mailboxes"] for link in answers["links"]}
     assert verdicts - {"id_changed"} == {"recoverable", "parent_missing", "headers_dropped"}
@@ -292,7 +323,10 @@ def check(script, mails, form, out):
     assert attachments > 0
 
 
-for steps, lists in [(400, {}), (150, LISTS)]:
-    script, mails = make_script(random.Random(1), steps, lists)
+# p7's program attaches what it forwards.
+FIXED = {"p0", "p2", "p5", "p7", "p9", "p10", "p11"}
+
+for run, (steps, lists, fixed) in enumerate([(400, {}, ()), (150, LISTS, ()), (120, LISTS, FIXED)]):
+    script, mails = make_script(random.Random(1), steps, lists, fixed)
     for form in ["mbox", "maildir"]:
-        check(script, mails, form, f"{form}-{len(lists)}")
+        check(script, mails, fixed, form, f"{form}-{run}")
