@@ -26,6 +26,8 @@ pub fn compose(window: Window, program: Habits, earlier: [Message]) -> Message {
   claim result.sender == window.sender and result.to == window.to and result.cc == window.cc
   claim result.sent_at == window.sent_at
 
+  claim result.has_right_ids(program.message_id is :fixed)
+
   typed = if window.text.is_empty() {
     filler.text(window.sent_at, window.sender, window.to, window.link?.relation)
   } else {

@@ -92,6 +92,8 @@ pub fn Message.add_list_ids(edit self) {
 }
 
 fn hashed_id(sent_at: Moment, contents: Str, issuer: Person) -> Text {
+  claim not looks_fixed(result)
+
   (to_the_second, _) = time.format(sent_at).cut('.')
   digits = to_the_second.bytes.filter(byte => byte.is_digit()).utf8_lossy()
   hash = sha256.sha256(contents)
@@ -99,7 +101,37 @@ fn hashed_id(sent_at: Moment, contents: Str, issuer: Person) -> Text {
 }
 
 // The one id of a person whose program reuses it.
-pub fn fixed_id(sender: Person) -> Text { "{sender.handle}.fixed@{domain_of(sender)}" }
+pub fn fixed_id(sender: Person) -> Text {
+  claim is_fixed_id_of(result, sender)
+
+  "{sender.handle}.fixed@{domain_of(sender)}"
+}
+
+// Whether `id` is NAME.fixed@DOMAIN, with this person's name in the script and their domain.
+pub spec fn is_fixed_id_of(id: Str, person: Person) -> Bool {
+  (local, domain) = id.cut_last('@')
+  looks_fixed(id)
+    and local.strip_suffix(".fixed") == person.handle
+    and domain == person.address.cut_last('@').1
+}
+
+spec fn looks_fixed(id: Str) -> Bool { id.cut_last('@').0.ends_with(".fixed") }
+
+// Whether this message has its sender's fixed id exactly if `is_fixed`, and none of its other ids
+// could be taken for anyone's.
+pub spec fn Message.has_right_ids(self, is_fixed: Bool) -> Bool {
+  opaque
+
+  (if @fixed_id is some(fixed) {
+    is_fixed and is_fixed_id_of(fixed, @sender)
+  } else {
+    not is_fixed
+  })
+    and not looks_fixed(@unique_id)
+    and every relayed in @list_copies {
+      if relayed.own_id is some(own) { not looks_fixed(own) }
+    }
+}
 
 fn domain_of(contact: Person) -> Str {
   contact.address.cut_last('@').1 else panic("an address was checked when it was read")

@@ -371,6 +371,14 @@ pub fn Post.send(edit self, heading: Heading, bcc: [PersonId], link: Link? = non
     }
   }
 
+  // It's in my inbox exactly when some copy of it is.
+  claim if succeeds {
+    every person: PersonId {
+      @has_in(person, :inbox, result)
+        == any route: Route { @has_copy_in(person, :inbox, result, route) }
+    }
+  }
+
   claim @has_same_members_as(old self)
   claim if fails { identical(@envelopes, old @envelopes) }
 

@@ -59,6 +59,10 @@ pub type Story {
   claim every at, sent in @messages {
     is_addressed_as(sent, @post.heading(MessageId(at)), @people, @lists)
   }
+  // A message has a fixed id exactly if its sender's program has that habit.
+  claim every at, sent in @messages {
+    sent.has_right_ids(uses_fixed_id(@programs_used, @post.heading(MessageId(at)).sender))
+  }
   // Reply headers say nothing false about where a message came from.
   claim every at, sent in @messages {
     sent.reply_headers.are_in_order_before(at)

@@ -54,6 +54,27 @@ pub proof fn headers_name_only_ancestors(played: Story, id: MessageId, named: Co
   }
 }
 
+spec fn uses_fixed_id(programs_used: [Habits], person: PersonId) -> Bool {
+  programs_used.get(Int(person)) is some(program) and program.message_id is :fixed
+}
+
+// All that I send from a program with a fixed id has my one id in Sent.
+pub proof fn sent_mail_has_fixed_id(played: Story, me: PersonId, id: MessageId, route: Route) {
+  require uses_fixed_id(played.programs_used, me) and played.post.has_copy_in(me, :sent, id, route)
+
+  claim message.is_fixed_id_of(played.messages[Int(id)].id_of(route), played.people[Int(me)])
+}
+
+// No copy of anyone else's message has my fixed id, and nor has mine unless my program has that
+// habit.
+pub proof fn fixed_id_is_only_mine(played: Story, me: PersonId, id: MessageId, route: Route) {
+  require Int(me) < played.people.size and Int(id) < played.messages.size
+
+  claim if message.is_fixed_id_of(played.messages[Int(id)].id_of(route), played.people[Int(me)]) {
+    played.post.heading(id).sender == me and uses_fixed_id(played.programs_used, me)
+  }
+}
+
 // Whether `after` is `before` with the one message that `draft` describes.
 spec fn is_sending(before: Story, after: Story, draft: Draft) -> Bool {
   id = MessageId(before.post.size())
