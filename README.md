@@ -60,6 +60,9 @@ Any message can begin with `LABEL:`, and end with `to`, `cc` and `bcc` lists. An
 | `references` | `full` | `ends` (the first and the parent), `parent` or `nothing` |
 | `link-forwards` | `no` | `yes` gives forwards reply headers too |
 | `mailer`, `signature` | `""` | Any text, for X-Mailer and for a line below the typed text |
+| `message-id` | `new` for each message | `fixed` reuses one Message-ID, as some scanners and web forms do |
+
+With `message-id fixed`, all that a person sends has the id `<NAME.fixed@DOMAIN>`, from their name in the script and their address's domain as it was typed. Answers name it as they would any other id. A list keeps it, or with `replace` gives each message a different one.
 
 ## Mailing lists
 
@@ -87,17 +90,17 @@ A reply or a forward is made from the person's first copy in their Inbox, or els
 
 - **mailboxes/NAME/** has Inbox.mbox and Sent.mbox, in the mboxrd form, or is a Maildir with a .Sent folder. Only the copy in Sent has a Bcc header.
 - **conversations.txt** is an outline of the true trees.
-- **links.txt** judges the link from each message in each mailbox to its true parent. It also groups the mailbox into the threads that its In-Reply-To and References headers can rebuild. Those go by Message-ID, so a message is listed in each thread that has a copy of it.
+- **links.txt** judges the link from each message in each mailbox to its true parent. It also groups the mailbox into the threads that its In-Reply-To and References headers can rebuild. Those go by Message-ID, so messages that share an id are in one thread, and a message is listed in each thread that has a copy of it.
 - **truth.json** has all of that for your tests. Each of its `conversations` has `messages`, with `label`, `message_id`, `sender`, `date`, `subject`, `parent` and `relation`. Each of its `mailboxes` has `person`, `address`, `inbox`, `inbox_copies`, `sent`, `links` and `header_threads`. A tree has a message's id and subject as they were sent, and `inbox` has each label once. `inbox_copies` has each stored copy, in order, with `label`, `list` (null for a direct copy), `message_id` and `subject`.
 
 | A link's `verdict` | Meaning |
 |-|-|
-| `recoverable` | The message's headers name its parent, and this mailbox holds a copy with that very id |
+| `recoverable` | The message's headers name its parent, and this mailbox holds a copy of it with that very id |
 | `id_changed` | They name the parent, but it's here only under other ids, since a list replaced one |
 | `parent_missing` | They name the parent, but it isn't here |
 | `headers_dropped` | They don't name the parent |
 
-For `id_changed` and `parent_missing`, `nearest_ancestor` is the newest message that the headers name by an id that is here, if any.
+For `id_changed` and `parent_missing`, `nearest_ancestor` is the newest message that the headers name and that is here under that id, if any. A message never stands in for another that has the same fixed id, and doesn't spoil a link to it either.
 
 Full quoting makes a long thread large: one that's 300 replies deep takes 100 MB of disk, and 1,000 deep takes 3 GB, and 2 GB of memory. With `quote nothing` and `references ends`, it grows only in step with its length. A list multiplies its mail: 1,000 messages to 2,000 members take 2 GB of disk, and 2 GB of memory.
 
@@ -112,14 +115,16 @@ Proved:
 - **Blind copies.** The sender's own copy has exactly the Bcc list that was sent. A received copy has none, and nobody who gets a blind copy is in that message's To or Cc. An answer is filled in only with people and lists that the original showed, or with the list whose copy it answers.
 - **Replies.** A reply is accepted only from someone who received the parent and still has it. A reply, follow-up or forward is linked to a copy that its sender holds. That's the one that `via` names, or else the direct one if they got it, or else a list's if they got any. A reply to a copy from a `reply-to list` list goes to that list in place of the sender.
 - **Composed messages.** Each has the From, To and Cc that it was delivered by, and a time in whole seconds that's later than the one before. Its reply headers may be dropped, but they never name a wrong parent or anything that isn't an ancestor.
-- **Links.** Each link in a mailbox is judged once, with the verdict in the table above. `nearest_ancestor` is the newest message that the headers name by an id that the mailbox holds, and it's a true ancestor.
+- **Fixed ids.** If a person's program has `message-id fixed`, each message in their Sent has their `NAME.fixed@DOMAIN`. No copy of anyone else's message has that id as its own.
+- **Links.** Each link in a mailbox is judged once, with the verdict in the table above. `nearest_ancestor` is the newest message that the headers name and that the mailbox holds under that id, and it's a true ancestor.
 - **Trees.** Each message is in one tree, once, directly under its true parent.
 - **Answers.** They have those trees, folders and verdicts, under the right labels, with each message's sender, date and subject. `inbox_copies` has the label and the list of each copy in the inbox, and of no other.
 
 Only tested:
 - Parsing a script, passing its statements on one by one, and that a valid script is accepted.
-- Turning messages, folders and answers into mail text and files. That includes Message-IDs, and putting each copy in the right person's file.
-- That `start` and `wait` set the right time, and that a message follows the habits of its sender's program, including which reply headers it keeps.
+- Turning messages, folders and answers into mail text and files. That includes writing Message-IDs, and putting each copy in the right person's file.
+- That `start` and `wait` set the right time, that a person gets the program that the script describes, and that a message follows its other habits, including which reply headers it keeps.
+- That two messages share no id but a fixed one, and that a script without `fixed` gives the bytes that it gave before that habit was added.
 - That nobody is listed twice in To, Cc or Bcc, and that no copy is stored or listed twice.
 - The order of a person's copies from several lists, and so which of those is answered without `via`.
 - What a list changes in its copy, and that no copy's text shows who's a member.

@@ -4,7 +4,7 @@ import ./reply_headers { ReplyHeaders }
 import ./story { Story }
 
 pub type Verdict =
-  | recoverable      // The headers name the parent, by an id that the mailbox holds.
+  | recoverable      // The headers name the parent, and the mailbox holds it under that id.
   | id_changed       // The headers name the parent, but the mailbox holds it only under other ids.
   | parent_missing   // The headers name the parent, but it was deleted or never came here.
   | headers_dropped  // The sender's program didn't name the parent.
@@ -13,7 +13,7 @@ pub data Finding {
   message: MessageId,
   link: Link,
   verdict: Verdict,
-  // If the parent's id isn't here, the newest message that the headers name by an id that is.
+  // If the parent isn't here under the id that the headers name, the newest message that is.
   nearest_ancestor: MessageId? = none,
 }
 
@@ -23,7 +23,8 @@ spec fn names_parent(headers: ReplyHeaders, parent: CopyId) -> Bool {
     or (headers.references.size > 0 and headers.references[headers.references.size - 1] == parent)
 }
 
-// Whether a mailbox has a copy of a message with the very Message-ID that `named` has.
+// Whether a mailbox has a copy of a message with the very Message-ID that `named` has. Another
+// message with the same fixed id doesn't count.
 spec fn has_id(played: Story, owner: PersonId, named: CopyId) -> Bool {
   played.messages.get(Int(named.message)) is some(sent) and any route: Route {
     played.post.holds_copy(owner, named.message, route)
