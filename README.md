@@ -106,23 +106,25 @@ Full quoting makes a long thread large: one that's 300 replies deep takes 100 MB
 
 ## What's proved, and what's tested
 
-The proofs begin with a statement that has been parsed. They end with the composed messages, the list of what each folder holds, and the answers that truth.json is encoded from. They don't rule out a panic or an endless loop.
+The proofs begin with a statement that has been parsed. They end just before anything is written, with the composed messages, the list of what each folder holds, and the data for truth.json. They don't rule out a panic or an endless loop.
+
+In the proofs, a reply header points to one message. In the files it has only that message's id, which others share if it's fixed. Then a reader may not be able to tell which is the parent, even if the link is `recoverable`.
 
 Proved:
-- **Statements.** One that's accepted changes who holds what as it says, and leaves earlier messages as they were. A message goes to exactly the people and lists that its line names or implies, as a child of the message that it names. A deletion takes only that person's copies. A label stands for one message, and a handle for one person or one list.
+- **Statements.** One that's accepted changes who holds what as it says, and leaves earlier messages as they were. A message goes to exactly the people and lists that its line names or implies, as a child of the message that it names. A deletion takes only that person's copies. A label stands for one message, and a name in the script for one person or one list.
 - **Lists.** A person gets a list's copy exactly when the message is sent to that list while they're a member. Only declaring, joining and leaving change who's a member, and they leave earlier mail alone. A list is never a sender, a member or in Bcc.
 - **Folders.** A folder lists exactly the messages that its owner sent or received and didn't delete, once each, with every copy that came there and no other.
-- **Blind copies.** The sender's own copy has exactly the Bcc list that was sent. A received copy has none, and nobody who gets a blind copy is in that message's To or Cc. An answer is filled in only with people and lists that the original showed, or with the list whose copy it answers.
-- **Replies.** A reply is accepted only from someone who received the parent and still has it. A reply, follow-up or forward is linked to a copy that its sender holds. That's the one that `via` names, or else the direct one if they got it, or else a list's if they got any. A reply to a copy from a `reply-to list` list goes to that list in place of the sender.
-- **Composed messages.** Each has the From, To and Cc that it was delivered by, and a time in whole seconds that's later than the one before. Its reply headers may be dropped, but they never name a wrong parent or anything that isn't an ancestor.
+- **Blind copies.** The sender's own copy has exactly the Bcc list that was sent. A received copy has none, and nobody who gets a blind copy is in that message's To or Cc. Apart from those that its line names, a reply or a follow-up goes only to people and lists that the original showed, or to the list whose copy it answers.
+- **Replies.** A reply is accepted only from someone who received the parent and still has it. A reply, follow-up or forward is linked to a copy that its sender holds. For a follow-up, that's the one in Sent. Otherwise it's the one that `via` names, or else the direct one if they got it, or else a list's if they got any. A reply to a copy from a `reply-to list` list goes to that list in place of the sender.
+- **Composed messages.** A message's From, To and Cc say who really sent it and who it openly went to. Its time is in whole seconds, and later than the one before. Its reply headers may be dropped, but they never point to a wrong parent or to anything that isn't an ancestor.
 - **Fixed ids.** If a person's program has `message-id fixed`, each message in their Sent has their `NAME.fixed@DOMAIN`. No copy of anyone else's message has that id as its own.
 - **Links.** Each link in a mailbox is judged once, with the verdict in the table above. `nearest_ancestor` is the newest message that the headers name and that the mailbox holds under that id, and it's a true ancestor.
 - **Trees.** Each message is in one tree, once, directly under its true parent.
-- **Answers.** They have those trees, folders and verdicts, under the right labels, with each message's sender, date and subject. `inbox_copies` has the label and the list of each copy in the inbox, and of no other.
+- **The data for truth.json.** It has those trees, folders and verdicts, under the right labels, with each message's sender, date and subject. `inbox_copies` has the label and the list of each copy in the inbox, and of no other.
 
 Only tested:
 - Parsing a script, passing its statements on one by one, and that a valid script is accepted.
-- Turning messages, folders and answers into mail text and files. That includes writing Message-IDs, and putting each copy in the right person's file.
+- Turning the messages, the folders and that data into mail text and files. That includes writing Message-IDs, and putting each copy in the right person's file.
 - That `start` and `wait` set the right time, that a person gets the program that the script describes, and that a message follows its other habits, including which reply headers it keeps.
 - That two messages share no id but a fixed one, and that a script without `fixed` gives the bytes that it gave before that habit was added.
 - That nobody is listed twice in To, Cc or Bcc, and that no copy is stored or listed twice.
@@ -131,6 +133,6 @@ Only tested:
 - Typed text, subjects, quoting and attachments, and so that they come from the right copy, and that no blind copy shows in a quoted or forwarded message.
 - The threads by headers, the order of a message's children, and in truth.json the addresses, the Message-IDs, the copies' subjects, and the order of the folders' labels and copies.
 
-Generated scripts are compared with a plain model. They're also played with a spy who gets a blind copy of everything, and who forwards, replies and deletes. Nobody else's inbox may differ by a byte, apart from the messages that the spy sends them, which name the spy only as their sender. Nor may anyone else's mailbox differ when a spy joins every list. Python's mail library reads back the built program's output in both formats, attachments included.
+Generated scripts are compared with a plain model. They're also played with a spy who gets a blind copy of everything, and who forwards, replies and deletes. Nobody else's inbox may differ by a byte, apart from the messages that the spy sends them, which name the spy only as their sender. Nor may anyone else's mailbox differ when a spy joins every list. Python's mail library reads back the built program's output in both formats, attachments included. But in an mbox it leaves the `>` that's put before a line that begins with "From ", so the test removes that itself, and your reader may have to as well.
 
 Checked at run time: that a wait isn't negative, that a link or a deletion names a message that exists, and that a list's copy is of a message that went to that list.
