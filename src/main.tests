@@ -430,3 +430,70 @@ test "a script without a fixed id keeps its bytes" with scenarios {
       == "c06c353cc1a6c7b1668d7a897d69ea6bb4354ca68ca6947f2c63c08b3a222589"
   })
 }
+
+// Each link, as "message verdict", and then its nearest ancestor if it has one.
+fn Mailbox.judgments(self) -> List<Text> {
+  @links.map(link => {
+    "{link.message} {link.verdict.name} {link.nearest_ancestor else ""}".trim_end()
+  })
+}
+
+test "a link is ambiguous where a later message has its parent's id" with scenarios {
+  with_tool(() => {
+    answers = play_script(
+      scanner + """
+        person cat
+        one: scan sends "Scan" to bob, cat
+        ok: bob replies all to one
+        two: scan sends "Scan" to bob
+        """
+    )
+    expect answers.map(held => held.judgments())
+      == [["ok ambiguous"], ["ok ambiguous"], ["ok recoverable"]]
+
+    note = read_file("out/links.txt") else panic("links.txt is missing")
+    expect note.lines().filter(line => line.contains(" link ")) == [
+      "scan: 0 of 1 link recoverable",
+      "bob: 0 of 1 link recoverable",
+      "cat: 1 of 1 link recoverable",
+    ]
+  })
+}
+
+test "an answer can make its own link ambiguous, and an older id still leads back" with scenarios {
+  with_tool(() => {
+    answers = play_script(
+      scanner + """
+        person ann
+        ask: ann sends "Scans" to scan, bob
+        one: scan replies all to ask
+        more: scan follows up one
+        ok: ann replies all to more
+        bob deletes more
+        """
+    )
+    expect answers[each(0, 2)].judgments()
+      == ["one recoverable", "more ambiguous ask", "ok ambiguous ask"]
+    expect answers[1].judgments() == ["one recoverable", "ok parent_missing one"]
+  })
+}
+
+test "only other messages that are still here spoil a parent's or an ancestor's id" with scenarios {
+  with_tool(() => {
+    answers = play_script(
+      scanner + """
+        person cat
+        mailing-list dev
+          members bob
+        one: scan sends "Scan" to bob, cat, dev
+        two: scan sends "Scan" to bob, cat
+        ok: bob replies all to one
+        yes: cat replies all to ok
+        bob deletes two
+        cat deletes ok
+        """
+    )
+    expect answers[1].judgments() == ["ok recoverable", "yes recoverable"]
+    expect answers[2].judgments() == ["yes parent_missing"]
+  })
+}
