@@ -32,6 +32,20 @@ spec fn has_id(played: Story, owner: PersonId, named: CopyId) -> Bool {
   }
 }
 
+// Whether a mailbox has a copy of `held` that shows this Message-ID.
+spec fn is_held_under(played: Story, owner: PersonId, held: MessageId, id: Str) -> Bool {
+  played.messages.get(Int(held)) is some(sent) and any route: Route {
+    played.post.holds_copy(owner, held, route) and sent.id_of(route) == id
+  }
+}
+
+// Whether a reader who looks up `named`'s Message-ID in a mailbox finds that message, and no other.
+spec fn picks_out(played: Story, owner: PersonId, named: CopyId) -> Bool {
+  played.messages.get(Int(named.message)) is some(sent) and every held: MessageId {
+    is_held_under(played, owner, held, sent.id_of(named.route)) == (held == named.message)
+  }
+}
+
 // The spec's rule for a link: it's recoverable only when this mailbox contains the evidence.
 spec fn is_judged_rightly(played: Story, owner: PersonId, found: Finding) -> Bool {
   some(sent) = played.messages.get(Int(found.message)) else return false
@@ -96,6 +110,19 @@ pub fn findings(played: Story, owner: PersonId) -> List<Finding> {
   claim every found in result {
     if found.nearest_ancestor is some(ancestor) {
       played.post.holds(owner, ancestor) and played.post.is_ancestor(ancestor, found.message)
+    }
+  }
+
+  // A correct reader can't be led to another message than the one that a finding promises.
+  claim every found in result {
+    if found.verdict is :recoverable { picks_out(played, owner, found.link.source()) }
+  }
+
+  claim every found in result {
+    if found.nearest_ancestor is some(ancestor) {
+      any named in played.message(found.message).reply_headers.references {
+        named.message == ancestor and picks_out(played, owner, named)
+      }
     }
   }
 
