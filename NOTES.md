@@ -1,14 +1,13 @@
 # Notes
 
 ## Open questions about the spec
-- **Is a link recoverable if the mailbox holds its parent, and other messages with the same fixed id too?** It's called so, since the parent is there with the very id that the headers name. But the headers alone can't say which of those messages it is, so the owner may want a verdict for that.
-- **Can another message with the parent's fixed id stand in for the parent?** It can't, since it would lead a reader to the wrong message. The verdict is `parent_missing` or `id_changed`, as if that message weren't there, and `nearest_ancestor` likewise counts only an ancestor's own copies. The threads by headers do join them.
+None.
 
 ## Rules that must always hold
 1. I hold exactly the messages that I sent or received and didn't delete.
 2. Nobody else's copy shows that I'm a member of a list, and nobody else's received copy shows that I got a blind copy, unless I answer or forward it. That holds even when someone else quotes or forwards the message.
 3. Nobody replies to a message that they haven't received.
-4. A link is called recoverable only if my mailbox holds a copy of the parent with the very id that the headers name.
+4. A link is called recoverable only if the id that its headers name fits its parent, and no other message, in my mailbox.
 5. The conversation trees are what the script said, whatever the mail programs and the lists did to the headers.
 6. An ordinary mail library reads every message back as it was written.
 7. I get a list's copy of a message exactly when it was sent to that list while I was a member.
@@ -19,6 +18,8 @@
 - The sender's copy in Sent keeps its Bcc header. No copy lists a list's members.
 - A blind-copy recipient's name may show for another reason: as the sender of an answer, or in a quotation of an earlier message that they wrote or openly received. Quotations are never edited, so someone who's moved from Cc to Bcc is still in the `Cc:` line that `outlook` quotes, just as if they'd been dropped.
 - A link isn't recoverable if the headers name a parent that the mailbox doesn't hold. Its verdict is `parent_missing`.
+- Another message with the parent's fixed id can't stand in for the parent, since it would lead a reader to the wrong message. The verdict is `parent_missing` or `id_changed`, as if that message weren't there, and it can't stand in for an ancestor either. The threads by headers do join them.
+- A message shares an id only through a copy that's in the mailbox and shows that id. So one that's deleted, that's only attached, or that's here only under a list's id makes no link `ambiguous`.
 - A long name follows RFC 2047. Only the words that need it are encoded, but a run of them with over 39 bytes, such as "Александр Сергеевич Пушкин", is split, and so is a long name with a space at either end. Python 3.11's `email.policy.default` adds a space at each split, and collapses a tab or a repeated space beside such a word, so rule 6 doesn't cover those. Its `email.header.decode_header` reads them rightly.
 - A typed line loses the spaces at its end, so a script can't type the `-- ` line that comes before a signature.
 - Inbox and Sent together are one mailbox, so a parent in either is evidence.

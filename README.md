@@ -95,12 +95,13 @@ A reply or a forward is made from the person's first copy in their Inbox, or els
 
 | A link's `verdict` | Meaning |
 |-|-|
-| `recoverable` | The message's headers name its parent, and this mailbox holds a copy of it with that very id |
+| `recoverable` | The message's headers name its parent, and it's the only message in this mailbox with that id |
+| `ambiguous` | They name the parent, and it's here with that id, but so is another message |
 | `id_changed` | They name the parent, but it's here only under other ids, since a list replaced one |
 | `parent_missing` | They name the parent, but it isn't here |
 | `headers_dropped` | They don't name the parent |
 
-For `id_changed` and `parent_missing`, `nearest_ancestor` is the newest message that the headers name and that is here under that id, if any. A message never stands in for another that has the same fixed id, and doesn't spoil a link to it either.
+Any other message with the parent's id makes a link `ambiguous`, earlier or later, even the answer itself. More copies of the parent don't. For `ambiguous`, `id_changed` and `parent_missing`, `nearest_ancestor` is the newest message that the headers name and that is the only one here with that id, if any.
 
 Full quoting makes a long thread large: one that's 300 replies deep takes 100 MB of disk, and 1,000 deep takes 3 GB, and 2 GB of memory. With `quote nothing` and `references ends`, it grows only in step with its length. A list multiplies its mail: 1,000 messages to 2,000 members take 2 GB of disk, and 2 GB of memory.
 
@@ -108,7 +109,7 @@ Full quoting makes a long thread large: one that's 300 replies deep takes 100 MB
 
 The proofs begin with a statement that has been parsed. They end just before anything is written, with the composed messages, the list of what each folder holds, and the data for truth.json. They don't rule out a panic or an endless loop.
 
-In the proofs, a reply header points to one message. In the files it has only that message's id, which others share if it's fixed. Then a reader may not be able to tell which is the parent, even if the link is `recoverable`.
+In the proofs, a reply header points to one message. In the files it has only that message's id, which others share if it's fixed.
 
 Proved:
 - **Statements.** One that's accepted changes who holds what as it says, and leaves earlier messages as they were. A message goes to exactly the people and lists that its line names or implies, as a child of the message that it names. A deletion takes only that person's copies. A label stands for one message, and a name in the script for one person or one list.
@@ -118,7 +119,7 @@ Proved:
 - **Replies.** A reply is accepted only from someone who received the parent and still has it. A reply, follow-up or forward is linked to a copy that its sender holds. For a follow-up, that's the one in Sent. Otherwise it's the one that `via` names, or else the direct one if they got it, or else a list's if they got any. A reply to a copy from a `reply-to list` list goes to that list in place of the sender.
 - **Composed messages.** A message's From, To and Cc say who really sent it and who it openly went to. Its time is in whole seconds, and later than the one before. Its reply headers may be dropped, but they never point to a wrong parent or to anything that isn't an ancestor.
 - **Fixed ids.** If a person's program has `message-id fixed`, each message in their Sent has their `NAME.fixed@DOMAIN`. No copy of anyone else's message has that id as its own.
-- **Links.** Each link in a mailbox is judged once, with the verdict in the table above. `nearest_ancestor` is the newest message that the headers name and that the mailbox holds under that id, and it's a true ancestor.
+- **Links.** Each link in a mailbox is judged once, with the verdict in the table above. So a link is `recoverable` only if the id that its headers name fits its parent, and no other message, in that mailbox. `nearest_ancestor` is the newest message that the headers name and that the mailbox holds under an id that no other message there has, and it's a true ancestor.
 - **Trees.** Each message is in one tree, once, directly under its true parent.
 - **The data for truth.json.** It has those trees, folders and verdicts, under the right labels, with each message's sender, date and subject. `inbox_copies` has the label and the list of each copy in the inbox, and of no other.
 

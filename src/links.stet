@@ -4,7 +4,8 @@ import ./reply_headers { ReplyHeaders }
 import ./story { Story }
 
 pub type Verdict =
-  | recoverable      // The headers name the parent, and the mailbox holds it under that id.
+  | recoverable      // The headers name the parent, and it's the only message here with that id.
+  | ambiguous        // The headers name the parent, and another message here shares its id.
   | id_changed       // The headers name the parent, but the mailbox holds it only under other ids.
   | parent_missing   // The headers name the parent, but it was deleted or never came here.
   | headers_dropped  // The sender's program didn't name the parent.
@@ -13,7 +14,7 @@ pub data Finding {
   message: MessageId,
   link: Link,
   verdict: Verdict,
-  // If the parent isn't here under the id that the headers name, the newest message that is.
+  // If the headers can't pick out the parent here, the newest message that they can.
   nearest_ancestor: MessageId? = none,
 }
 
@@ -52,40 +53,54 @@ spec fn is_judged_rightly(played: Story, owner: PersonId, found: Finding) -> Boo
   is_named = names_parent(sent.reply_headers, found.link.source())
   is_here = played.post.holds(owner, found.link.parent)
   is_id_here = has_id(played, owner, found.link.source())
+  is_picked_out = picks_out(played, owner, found.link.source())
   match found.verdict {
-    :recoverable => is_named and is_id_here and found.nearest_ancestor is none
+    :recoverable => is_named and is_id_here and is_picked_out and found.nearest_ancestor is none
+    :ambiguous => is_named
+      and is_id_here
+      and not is_picked_out
+      and is_newest_picked_out(played, owner, sent.reply_headers, found.nearest_ancestor)
     :id_changed => is_named
       and is_here
       and not is_id_here
-      and is_newest_held(played, owner, sent.reply_headers, found.nearest_ancestor)
+      and is_newest_picked_out(played, owner, sent.reply_headers, found.nearest_ancestor)
     :parent_missing => is_named
       and not is_here
-      and is_newest_held(played, owner, sent.reply_headers, found.nearest_ancestor)
+      and is_newest_picked_out(played, owner, sent.reply_headers, found.nearest_ancestor)
     :headers_dropped => not is_named and found.nearest_ancestor is none and every named: CopyId {
       if sent.reply_headers.names(named) { named.message != found.link.parent }
     }
   }
 }
 
-// Whether `newest` is the newest message that the headers name by an id that is here, if any.
-spec fn is_newest_held(
+// Whether `newest` is the newest message that the headers name by an id that picks it out, if any.
+spec fn is_newest_picked_out(
   played: Story,
   owner: PersonId,
   headers: ReplyHeaders,
   newest: MessageId?,
 ) -> Bool {
   (if newest is some(id) {
-    any named in headers.references { named.message == id and has_id(played, owner, named) }
+    any named in headers.references { named.message == id and picks_out(played, owner, named) }
   })
     and every other: CopyId {
-      if headers.names(other) and has_id(played, owner, other) {
+      if headers.names(other) and picks_out(played, owner, other) {
         newest is some(id) and Int(other.message) <= Int(id)
       }
     }
 }
 
+spec fn lists_mailbox(stored: [CopyId], played: Story, owner: PersonId) -> Bool {
+  every one: CopyId {
+    stored.has(one) == played.post.holds_copy(owner, one.message, one.route)
+  }
+}
+
 // Judges the link of each message that `owner` holds, apart from those that begin a conversation.
-pub fn findings(played: Story, owner: PersonId) -> List<Finding> {
+// `stored` is every copy in their mailbox.
+pub fn findings(played: Story, owner: PersonId, stored: [CopyId]) -> List<Finding> {
+  proved require lists_mailbox(stored, played, owner)
+
   // Each finding is about a true link of a message in this mailbox, and each of those has one.
   claim every found in result {
     played.post.holds(owner, found.message) and played.post.link(found.message) == found.link
@@ -126,19 +141,82 @@ pub fn findings(played: Story, owner: PersonId) -> List<Finding> {
     }
   }
 
+  ids = index_ids(played, owner, stored)
   var all_found = List<Finding>()
   for at in 0..played.messages.size {
     id = MessageId(at)
     if played.post.holds(owner, id) and played.post.link(id) is some(link) {
-      all_found.push(judge(played, owner, id, link))
+      all_found.push(judge(played, owner, ids, id, link))
     }
   }
 
   all_found
 }
 
-fn judge(played: Story, owner: PersonId, id: MessageId, link: Link) -> Finding {
+// What a reader finds who looks up a Message-ID in a mailbox.
+type Match = only(MessageId) | several
+
+type IdIndex = Map<Str, Match>
+
+// Whether `ids` has `:only` for just those ids that pick out one message in `owner`'s mailbox.
+spec fn is_index_of(ids: IdIndex, played: Story, owner: PersonId) -> Bool {
+  every id: Str {
+    every one: MessageId {
+      (ids.get(id) == :only(one))
+        == every held: MessageId { is_held_under(played, owner, held, id) == (held == one) }
+    }
+  }
+}
+
+fn index_ids(played: Story, owner: PersonId, stored: [CopyId]) -> IdIndex {
+  proved require lists_mailbox(stored, played, owner)
+
+  claim is_index_of(result, played, owner)
+
+  shown = stored.map(one => (played.message(one.message).id_of(one.route), one.message))
+  prove every id: Str {
+    every one: MessageId {
+      shown.has((id, one)) == is_held_under(played, owner, one, id)
+    }
+  }
+
+  indexed(shown)
+}
+
+// `shown` has each copy's Message-ID, with the message that it's a copy of.
+fn indexed(shown: [(Str, MessageId)]) -> IdIndex {
+  claim every id: Str {
+    every one: MessageId {
+      (result.get(id) == :only(one))
+        == every held: MessageId { shown.has((id, held)) == (held == one) }
+    }
+  }
+
+  var ids = IdIndex()
+  for done, (id, one) in shown {
+    invariant every (key, held) in shown[..done] {
+      ids.get(key) == :only(held) or ids.get(key) == :several
+    }
+
+    invariant every key, found in ids {
+      match found {
+        :only(held) => shown[..done].has((key, held))
+        :several => every held: MessageId {
+          any other: MessageId { other != held and shown[..done].has((key, other)) }
+        }
+      }
+    }
+
+    edit found = ids.get_or_insert(id, :only(one))
+    if found != :only(one) { found = :several }
+  }
+
+  ids
+}
+
+fn judge(played: Story, owner: PersonId, ids: IdIndex, id: MessageId, link: Link) -> Finding {
   proved require Int(id) < played.post.size() and played.post.link(id) == link
+  proved require is_index_of(ids, played, owner)
 
   claim result.message == id and result.link == link and is_judged_rightly(played, owner, result)
   claim if result.nearest_ancestor is some(ancestor) { played.post.is_ancestor(ancestor, id) }
@@ -148,35 +226,47 @@ fn judge(played: Story, owner: PersonId, id: MessageId, link: Link) -> Finding {
     return Finding { message: id, link, verdict: :headers_dropped }
   }
 
-  if holds_id(played, owner, link.source()) {
+  if is_only_match(played, ids, link.source()) {
     return Finding { message: id, link, verdict: :recoverable }
   }
 
-  verdict: Verdict = if played.post.holds(owner, link.parent) {
+  verdict: Verdict = if holds_id(played, owner, link.source()) {
+    :ambiguous
+  } else if played.post.holds(owner, link.parent) {
     :id_changed
   } else {
     :parent_missing
   }
 
-  nearest = last_held(played, owner, headers.references)
+  nearest = last_picked_out(played, owner, ids, headers.references)
   proof if nearest is some(named) { story.headers_name_only_ancestors(played, id, named) }
   Finding { message: id, link, verdict, nearest_ancestor: nearest?.message }
 }
 
-// The last of `references` whose id this mailbox holds.
-fn last_held(played: Story, owner: PersonId, references: [CopyId]) -> CopyId? {
-  claim if result is some(named) { references.has(named) and has_id(played, owner, named) }
+// The last of `references` whose id picks it out in this mailbox.
+fn last_picked_out(played: Story, owner: PersonId, ids: IdIndex, references: [CopyId]) -> CopyId? {
+  proved require is_index_of(ids, played, owner)
+
+  claim if result is some(named) { references.has(named) and picks_out(played, owner, named) }
   claim every at, other in references {
-    if has_id(played, owner, other) { result is some(named) and references[at..].has(named) }
+    if picks_out(played, owner, other) { result is some(named) and references[at..].has(named) }
   }
 
   for at, named in reverse references {
-    invariant every later in at..references.size { not has_id(played, owner, references[later]) }
+    invariant every later in at..references.size { not picks_out(played, owner, references[later]) }
 
-    if holds_id(played, owner, named) { return named }
+    if is_only_match(played, ids, named) { return named }
   }
 
   none
+}
+
+fn is_only_match(played: Story, ids: IdIndex, named: CopyId) -> Bool {
+  claim every owner: PersonId {
+    if is_index_of(ids, played, owner) { result == picks_out(played, owner, named) }
+  }
+
+  ids.get(played.message(named.message).id_of(named.route)) == :only(named.message)
 }
 
 fn holds_id(played: Story, owner: PersonId, named: CopyId) -> Bool {

@@ -16,7 +16,9 @@ fn chain(program: Str) -> Text {
 
 fn verdicts(script: Str, owner: PersonId) -> List<(Verdict, MessageId?)> {
   played = story.play(script)
-  findings(played, owner).map(found => (found.verdict, found.nearest_ancestor))
+  (sent, inbox) = (played.post.holdings(owner, :sent), played.post.holdings(owner, :inbox))
+  findings(played, owner, post.copies_in(sent + inbox))
+    .map(found => (found.verdict, found.nearest_ancestor))
 }
 
 fn threads(script: Str, owner: PersonId) -> Text {
@@ -128,7 +130,7 @@ test "a fixed id joins one sender's threads, and nobody else's" {
   script = two_scans + "c: cat sends \"Scan\" to bob\nd: bob replies to a\ne: bob replies to b"
   expect threads(script, bob) == "abde c"
   expect threads(script + "\nbob deletes a, b", bob) == "c de"
-  expect verdicts(script, each(ann, bob)) == [(:recoverable, none), (:recoverable, none)]
+  expect verdicts(script, each(ann, bob)) == [(:ambiguous, none), (:ambiguous, none)]
 }
 
 test "another message with the parent's fixed id isn't the parent, or an ancestor" {
@@ -143,7 +145,27 @@ test "another message with the parent's fixed id isn't the parent, or an ancesto
 
 test "a message that names its own fixed id isn't its own parent" {
   script = two_scans + "c: ann follows up a\nd: ann follows up c\n"
-  expect verdicts(script, bob) == [(:recoverable, none), (:recoverable, none)]
-  expect verdicts(script + "bob deletes c", bob) == [(:parent_missing, MessageId(0))]
+  expect verdicts(script, bob) == [(:ambiguous, none), (:ambiguous, none)]
+  expect verdicts(script + "bob deletes b, d", bob) == [(:ambiguous, none)]
+  expect verdicts(script + "bob deletes c", bob) == [(:parent_missing, none)]
   expect verdicts(script + "bob deletes a, b, c", bob) == [(:parent_missing, none)]
+}
+
+test "a message that's here only under a list's id doesn't spoil a fixed one" {
+  script = two_scans + "ann sends \"Scan\" to dev\nbob replies to a\nbob deletes b"
+  expect verdicts(script, bob) == [(:recoverable, none)]
+  expect verdicts(script, ann) == [(:ambiguous, none)]
+}
+
+test "a changed id leads back only to an ancestor whose id no other message has" {
+  // Bob has only the list's id for c, and d's headers name the one that it was sent with.
+  script = two_scans + """
+    person dan
+    again: ann follows up a to dan
+    c: dan replies to again to dev
+    d: dan follows up c
+
+    """
+  expect verdicts(script, bob).last() == (:id_changed, none)
+  expect verdicts(script + "bob deletes b, again", bob).last() == (:id_changed, MessageId(0))
 }

@@ -501,7 +501,8 @@ test "the answers agree with the model and with the mail's own headers" (
       verdict: Verdict = if not is_named {
         :headers_dropped
       } else if held_ids.has((parent, parent_id)) {
-        :recoverable
+        is_shared = held_ids.any(((other, id)) => other != parent and id == parent_id)
+        if is_shared { :ambiguous } else { :recoverable }
       } else if model.mails[parent].is_held_by(who) {
         :id_changed
       } else {

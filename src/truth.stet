@@ -124,7 +124,9 @@ pub fn of(played: Story) -> Truth {
   }
 
   claim every at, held in result.mailboxes {
-    all_found = links.findings(played, PersonId(at))
+    owner = PersonId(at)
+    (sent, inbox) = (played.post.holdings(owner, :sent), played.post.holdings(owner, :inbox))
+    all_found = links.findings(played, owner, post.copies_in(sent + inbox))
     held.links.size == all_found.size
       and every i, found in all_found { reports(held.links[i], played, found) }
   }
@@ -170,7 +172,8 @@ fn mailbox(played: Story, owner: PersonId) -> Mailbox {
     inbox: labels_of(played, inbox),
     inbox_copies: post.copies_in(inbox).map(stored => stored_copy(played, stored)),
     sent: labels_of(played, sent),
-    links: links.findings(played, owner).map(found => judged(played, found)),
+    links: links.findings(played, owner, post.copies_in(sent + inbox))
+      .map(found => judged(played, found)),
     header_threads: links.header_threads(played, sent, inbox)
       .map(thread => thread.map(id => copy played.label(id))),
   }
@@ -225,6 +228,7 @@ fn Mailbox.links_note(self) -> Text {
 fn JudgedLink.explanation(self) -> Text {
   reason: Text = match @verdict {
     :recoverable => "recoverable"
+    :ambiguous => "lost: another message in this mailbox has the same Message-ID as {@parent}"
     :headers_dropped => "lost: the headers don't name {@parent}"
     :parent_missing => "lost: {@parent} isn't in this mailbox"
     :id_changed => "lost: a list changed the id, so {@parent} is here only under another Message-ID"

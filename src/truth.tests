@@ -73,6 +73,24 @@ test "the note explains a changed id" {
     """)
 }
 
+test "the note explains an id that fits several messages" {
+  played = story.play("""
+    program scanner
+      message-id fixed
+    person ann
+    person scan uses scanner
+    a: ann sends "Scans" to scan
+    b: scan replies to a
+    c: scan follows up b
+    """)
+  expect of(played).links_note().starts_with("""
+    ann: 1 of 2 links recoverable
+      b -> a  recoverable
+      c -> b  lost: another message in this mailbox has the same Message-ID as b, but the headers lead back to a
+      threads by headers: (a b c)
+    """)
+}
+
 test "the inbox has each label once, and inbox_copies has each copy" {
   answers = of(story.play(with_list))
   (copies, sent) = (answers.mailboxes[1].inbox_copies, answers.conversations[0].messages)

@@ -40,5 +40,6 @@ awk 'BEGIN {
   for (n = 0; n < 20000; n++) print "m" n ": scan sends \"Scan " n "\" to bob\nbob replies to m" n
 }' | "$PROGRAM" - fixed
 [ "$(grep -cx 'Message-ID: <scan.fixed@example.com>' fixed/mailboxes/scan/Sent.mbox)" = 20000 ]
-grep -qx 'bob: 20,000 of 20,000 links recoverable' fixed/links.txt
+grep -qx 'bob: 0 of 20,000 links recoverable' fixed/links.txt
+[ "$(grep -c '"verdict": "ambiguous"' fixed/truth.json)" = 40000 ]
 [ "$(grep 'threads by headers' fixed/links.txt | tr -cd '(')" = '((' ]

@@ -246,17 +246,22 @@ def check_links(answers, held, mails, ids, ancestors):
             continue
         chain = (held[mail.label][0]["References"] or "").split() or named
         assert named[-1:] == chain[-1:]
-        found = []
+        found, picked_out = [], []
         for copy, message_id in zip(ancestors[mail.label], chain, strict=True):
             assert ids.get(copy, message_id) == message_id
             if (copy[0], message_id) in stored:
                 found.append(copy[0])
+            if {label for label, other in stored if other == message_id} == {copy[0]}:
+                picked_out.append(copy[0])
         verdict, nearest = "recoverable", None
         if not named:
             verdict = "headers_dropped"
-        elif mail.parent not in found:
-            verdict = "id_changed" if mail.parent in held else "parent_missing"
-            nearest = found[-1] if found else None
+        elif mail.parent not in picked_out:
+            if mail.parent in found:
+                verdict = "ambiguous"
+            else:
+                verdict = "id_changed" if mail.parent in held else "parent_missing"
+            nearest = picked_out[-1] if picked_out else None
         links.append(
             dict(message=mail.label, parent=mail.parent, verdict=verdict, nearest_ancestor=nearest)
         )
@@ -318,7 +323,9 @@ def check(script, mails, fixed, form, out):
         check_links(answers, held, mails, ids, named_copies(mails, entries))
 
     verdicts = {link["verdict"] for answers in truth["mailboxes"] for link in answers["links"]}
-    assert verdicts - {"id_changed"} == {"recoverable", "parent_missing", "headers_dropped"}
+    usual = {"recoverable", "parent_missing", "headers_dropped"}
+    assert verdicts - {"id_changed", "ambiguous"} == usual
+    assert ("ambiguous" in verdicts) == bool(fixed)
     assert ("id_changed" in verdicts) == any(mail.members for mail in mails)
     assert attachments > 0
 
