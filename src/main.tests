@@ -497,3 +497,38 @@ test "only other messages that are still here spoil a parent's or an ancestor's 
     expect answers[2].judgments() == ["yes parent_missing"]
   })
 }
+
+test "a commented-out statement's lines don't go to the one above" with scenarios {
+  (script, line) = each(
+    (
+      three_people + """
+        ann sends "Lunch" to bob
+          Friday?
+        # ann sends "Pay" to cat
+          Your raise is approved.
+        """,
+      7,
+    ),
+    (
+      """
+        program kiosk
+          quote nothing
+        # program scanner
+
+          # not for now
+          message-id fixed
+        person ann uses kiosk
+        """,
+      6,
+    ),
+    ("person ann\nmailing-list dev\n# mailing-list ops\n  members ann\n", 4),
+  )
+
+  with_tool(() => {
+    write_file("s.mail", script)
+    problem = "this line is indented, but the comment above it ended the statement"
+    expect run_command("s.mail out")
+      == CommandResult { exit_code: 1, stderr: "mailplay: s.mail:{line}: {problem}\n" }
+    expect read_file("out/truth.json") is none
+  })
+}
