@@ -39,3 +39,42 @@ test "a line is refused for any control character but a tab, and for no other ch
     expect paragraphs(text) == [Paragraph { head: Line { number: 1, text } }]
   }
 }
+
+table LineKind     | text: Str  | is_at_margin: Bool {
+  statement        | "wait 1h"  | true
+  comment          | "# note"   | true
+  indented         | "  words"  | false
+  tabbed           | "\tx # y"  | false
+  indented_comment | " \t# old" | false
+  empty            | ""         | false
+  spaces           | "  "       | false
+}
+
+test "an indented line belongs to the margin line right above it, or else is refused" (
+  drawn: List<LineKind>,
+) {
+  kinds = [LineKind.statement] + drawn
+  script = kinds.map(kind => kind.text).join("\n")
+
+  // The number of each statement's line, with those of its indented lines.
+  var expected = Map<Int, List<Int>>()
+  for at, kind in kinds {
+    if kind is :statement { expected[at + 1] = [] }
+    if kind.is_at_margin or kind.text.is_blank() { continue }
+
+    above = kinds[..at].find_last_where(other => other.is_at_margin)
+    if above is some(head) and kinds[head] is :statement {
+      expected[head + 1].push(at + 1)
+    } else if kind is not :indented_comment {
+      expect paragraphs(script) fails Mistake { line, .. } and line == at + 1
+      return
+    }
+  }
+
+  expect expected == Map.of(paragraphs(script), found => {
+    (
+      found.head.number,
+      found.body.filter(line => not line.text.is_empty()).map(line => line.number),
+    )
+  })
+}
