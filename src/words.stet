@@ -6,7 +6,12 @@ pub data Mistake { line: Int, message: Text }
 
 pub data Line { number: Int, text: Text }
 
+fn Line.is_blank_or_comment(self) -> Bool {
+  @text.is_empty() or @text.trim_start().starts_with("#")
+}
+
 // A line that begins at the margin, and the indented lines below it, less their common indentation.
+// It ends at the next line that begins at the margin, even if that's a comment.
 pub data Paragraph { head: Line, body: List<Line> = [] }
 
 const blank = ascii_set(" \t")
@@ -14,13 +19,21 @@ const word_ends = ascii_set(" \t,\"")
 const byte_order_mark = "\u{feff}"
 
 pub fn paragraphs(script: [u8]) -> List<Paragraph> {
-  var found = List<Paragraph>(), number = 0
+  var found = List<Paragraph>(), number = 0, is_ended = false
   for bytes in (script.strip_prefix(byte_order_mark) else script).split('\n') {
     number += 1
     line = read_line(number, bytes)
-    if line.text.starts_with("#") { continue }
-    if not line.text.is_empty() and indentation(line) == 0 {
+    if line.text.starts_with("#") {
+      is_ended = not found.is_empty()
+    } else if not line.text.is_empty() and indentation(line) == 0 {
       found.push(Paragraph { head: line })
+      is_ended = false
+    } else if is_ended {
+      if line.is_blank_or_comment() { continue }
+      fail Mistake {
+        line: number,
+        message: "this line is indented, but the comment above it ended the statement",
+      }
     } else if edit found.last() is some(paragraph) {
       paragraph.body.push(line)
     } else if not line.text.is_empty() {
