@@ -532,3 +532,29 @@ test "a commented-out statement's lines don't go to the one above" with scenario
     expect read_file("out/truth.json") is none
   })
 }
+
+test "an indented comment is ignored, except in a message's text" with scenarios {
+  with_tool(() => {
+    _ = play_script("""
+        # the cast
+      person ann
+        # the boss
+      person bob
+      mailing-list dev
+      bob joins dev
+        # at last
+      m: ann sends "Lunch" to dev
+        Friday?
+        # 12 is free
+      # ann sends "Pay" to bob
+
+        # Your raise is approved.
+      wait 2h
+        # later
+      ann deletes m
+        # by accident
+      """)
+    expect messages_in("bob/Inbox").map(text => copy text.cut_text("\n\n").1)
+      == ["Friday?\n# 12 is free\n"]
+  })
+}
