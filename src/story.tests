@@ -273,3 +273,34 @@ test "all that a person sends has their fixed id, with their domain as it was ty
   expect story.messages.map(sent => sent.id_of(:direct) == "scan-2.fixed@Office.Example")
     == [true, false, true, true, true]
 }
+
+// This has every kind of statement.
+const every_statement = """
+  start 2030-01-01T00:00:00Z
+  program kiosk
+    quote nothing
+  person ann uses kiosk
+  person bob
+  mailing-list dev
+    members ann
+    tag "[dev]"
+  bob joins dev
+  a: ann sends "Lunch" to dev
+  wait 2h
+  bob leaves dev
+  bob deletes a
+  """
+
+test "an indented comment on any line changes nothing, unless it's in a message's text" {
+  var lines = every_statement.lines().map(line => copy line)
+  at = each(0..=lines.size)
+  comment = each("#", "# wait 1h", `#"open`)
+  lines.insert(at, each(" ", "  ", "\t", "      ") + comment)
+
+  commented = play(lines.join("\n"))
+  if at > 0 and lines[at - 1].contains(" sends ") {
+    expect commented.messages[0].lines == [comment]
+  } else {
+    expect commented == play(every_statement)
+  }
+}
