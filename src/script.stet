@@ -76,7 +76,8 @@ pub fn parse(paragraph: Paragraph) -> Statement {
 
   line.expect_end()
   takes_lines = statement is :message(_) | :program(_, _, _) | :mailing_list(_, _)
-  if not takes_lines and paragraph.body.first() is some(extra) {
+  if not takes_lines
+      and paragraph.body.first_where(one => not one.is_blank_or_comment()) is some(extra) {
     fail Mistake { line: extra.number, message: "the statement above takes no indented lines" }
   }
 

@@ -50,6 +50,8 @@ test "a mistake says what was expected" {
   expect mistake_in("ann forwards a to bob cat")
     == "1: expected 'to', 'cc', 'bcc', 'subject' or 'via', but found 'cat'"
   expect mistake_in("ann deletes a\n  text") == "2: the statement above takes no indented lines"
+  expect mistake_in("wait 1h\n  # note\n\n  text")
+    == "4: the statement above takes no indented lines"
   expect mistake_in("x: ann deletes a") == "1: only a message can have a label"
   expect mistake_in("person wait") == "1: 'wait' is a keyword, so it can't be a person"
   expect mistake_in("person ann <ann>") == "1: <ann> isn't a plain ASCII mail address"

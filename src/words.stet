@@ -6,7 +6,7 @@ pub data Mistake { line: Int, message: Text }
 
 pub data Line { number: Int, text: Text }
 
-fn Line.is_blank_or_comment(self) -> Bool {
+pub fn Line.is_blank_or_comment(self) -> Bool {
   @text.is_empty() or @text.trim_start().starts_with("#")
 }
 
@@ -19,25 +19,25 @@ const word_ends = ascii_set(" \t,\"")
 const byte_order_mark = "\u{feff}"
 
 pub fn paragraphs(script: [u8]) -> List<Paragraph> {
-  var found = List<Paragraph>(), number = 0, is_ended = false
+  var found = List<Paragraph>(), number = 0, is_open = false
   for bytes in (script.strip_prefix(byte_order_mark) else script).split('\n') {
     number += 1
     line = read_line(number, bytes)
     if line.text.starts_with("#") {
-      is_ended = not found.is_empty()
+      is_open = false
     } else if not line.text.is_empty() and indentation(line) == 0 {
       found.push(Paragraph { head: line })
-      is_ended = false
-    } else if is_ended {
-      if line.is_blank_or_comment() { continue }
-      fail Mistake {
-        line: number,
-        message: "this line is indented, but the comment above it ended the statement",
-      }
-    } else if edit found.last() is some(paragraph) {
+      is_open = true
+    } else if is_open and edit found.last() is some(paragraph) {
       paragraph.body.push(line)
-    } else if not line.text.is_empty() {
-      fail Mistake { line: number, message: "this line is indented, but there's nothing above it" }
+    } else if not line.is_blank_or_comment() {
+      reason = if found.is_empty() {
+        "there's nothing above it"
+      } else {
+        "the comment above it ended the statement"
+      }
+
+      fail Mistake { line: number, message: "this line is indented, but {reason}" }
     }
   }
 

@@ -51,9 +51,8 @@ table LineKind     | text: Str  | is_at_margin: Bool {
 }
 
 test "an indented line belongs to the margin line right above it, or else is refused" (
-  drawn: List<LineKind>,
+  kinds: List<LineKind>,
 ) {
-  kinds = [LineKind.statement] + drawn
   script = kinds.map(kind => kind.text).join("\n")
 
   // The number of each statement's line, with those of its indented lines.
