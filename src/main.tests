@@ -558,3 +558,43 @@ test "an indented comment is ignored, except in a message's text" with scenarios
       == ["Friday?\n# 12 is free\n"]
   })
 }
+
+// The messages in an mbox, for a reader that removes mboxrd's ">" or for one that leaves it.
+fn read_mbox(path: Str, keeps_quoting: Bool) -> List<List<u8>> {
+  var file = scenarios.read_file_bytes("out/mailboxes/{path}.mbox")
+  var reader = mbox.Reader.new(), found = List<List<u8>>()
+  reader.keeps_quoting = keeps_quoting
+  while reader.next(() => file.take()) is some(entry) { found.push(entry.bytes) }
+  found
+}
+
+fn text_of(mail: [u8]) -> Text {
+  mime.parse(mail, mime.Limits {}).0.body_parts("text/plain")[0].text_strict()
+}
+
+test "a line that begins with From reads back, whether or not a > is removed" with scenarios {
+  keeps_quoting = each(true, false)
+  typed = [
+    "From Monday on, I am away.",
+    ">From what I hear, so is Cat.",
+    "ééé {"a".repeat(55)} From here it goes on.",
+  ]
+
+  with_tool(() => {
+    _ = play_script("""
+      program phone
+        signature "From my phone"
+      person ann uses phone
+      person bob uses mutt
+      person cat
+      away: ann sends "Away" to bob
+        {typed.join("\n  ")}
+      fwd: bob forwards away to cat
+      """)
+    expected = "{typed.join("\n")}\n\nFrom my phone\n"
+    expect text_of(read_mbox("bob/Inbox", keeps_quoting)[0]) == expected
+
+    (forward, _) = mime.parse(read_mbox("cat/Inbox", keeps_quoting)[0], mime.Limits {})
+    expect text_of(forward.attachments()[0].decoded_body_strict()) == expected
+  })
+}
