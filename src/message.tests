@@ -1,3 +1,4 @@
+import extra/mbox
 import extra/mime
 import ./post { MessageId }
 
@@ -192,4 +193,63 @@ test "a message has another id if its list would send another copy" {
   )
 
   expect new_id(lunch_for(other), "", []) != new_id(lunch_for(dev), "", [])
+}
+
+// Pieces of a line. Their runs put the others on each side of where a long line is wrapped.
+type Piece = from | marks(RunSize) | letters(RunSize) | space | accent | equals
+type RunSize = Int where 1 <= it <= 80
+
+fn line_of(pieces: [Piece]) -> Text {
+  pieces
+    .map(piece => match piece {
+      :from => "From "
+      :marks(size) => ">".repeat(size)
+      :letters(size) => "a".repeat(size)
+      :space => " "
+      :accent => "é"
+      :equals => "="
+    })
+    .join("")
+}
+
+// Sends `lines` as a message's text, and as that of its attachment, with the first as a footer.
+fn expect_any_mbox_reader_gets(lines: [Text]) {
+  footer = lines.first() else return
+  inner = Message { ..lunch(), lines }
+  outer = Message {
+    ..lunch_for(MailingList { ..dev, footer }),
+    unique_id: "2@lee.example",
+    lines,
+    attachment: direct(0),
+  }
+
+  // An mbox stores the copy's own bytes, so no reader has anything to undo.
+  written = copy_text(outer, via_dev, [], [inner])
+  var file = List<u8>()
+  mbox.write(mbox.Message { bytes: written.bytes }, edit file)
+  expect file.utf8_lossy().cut('\n').1 == "{written}\n"
+
+  text = lines.join("\n") + "\n"
+  (part, errors) = mime.parse(written, mime.Limits {})
+  (attached, _) = mime.parse(part.attachments()[0].decoded_body_strict(), mime.Limits {})
+  expect errors.is_empty() and attached.text_strict() == text
+  expect part.body_parts("text/plain")[0].text_strict()
+    == if footer.is_empty() { text } else { "{text}\n{footer}\n" }
+
+  // RFC 2045 limits the lines of quoted-printable.
+  if copy_text(inner, :direct, [], []).cut_text("quoted-printable\n\n").1 is some(encoded) {
+    expect encoded.lines().all(row => row.size <= 76)
+  }
+}
+
+test "any text reads back from an mbox with no repair" (lines: List<List<Piece>>) {
+  expect_any_mbox_reader_gets(lines.map(pieces => line_of(pieces)))
+}
+
+test "text reads back from an mbox wherever From falls in a wrapped line" {
+  before = each("a", ">").repeat(each(0..=160))
+  expect_any_mbox_reader_gets([
+    before + each("From ", "From x", "From " + "x".repeat(80)),
+    each("", "é"),
+  ])
 }

@@ -140,8 +140,9 @@ def read_folder(out, form, who, folder):
     home = f"{out}/mailboxes/{who}"
     if form == "mbox":
         box = mailbox.mbox(f"{home}/{folder.title()}.mbox", create=False)
-        # Python leaves mboxrd's quoting in place.
-        copies = [re.sub(rb"(?m)^>(>*From )", rb"\1", box.get_bytes(key)) for key in box.keys()]
+        copies = [box.get_bytes(key) for key in box.keys()]
+        # Python removes no ">", and a reader that does must find none to remove.
+        assert not any(re.search(rb"(?m)^>+From ", raw) for raw in copies)
     else:
         box = mailbox.Maildir(home, create=False)
         box = box.get_folder("Sent") if folder == "sent" else box
