@@ -9,7 +9,7 @@ None.
 3. Nobody replies to a message that they haven't received.
 4. A link is called recoverable only if the id that its headers name fits its parent, and no other message, in my mailbox.
 5. The conversation trees are what the script said, whatever the mail programs and the lists did to the headers.
-6. An ordinary mail library reads every message back as it was written.
+6. An ordinary mail library reads every message back as it was written, with no repair by me, whether or not it removes mboxrd's `>`.
 7. I get a list's copy of a message exactly when it was sent to that list while I was a member.
 8. All that I send from a program with `message-id fixed` has my one id in Sent, and nobody else's message has that id as its own.
 

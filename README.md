@@ -88,7 +88,7 @@ A reply or a forward is made from the person's first copy in their Inbox, or els
 
 ## Output
 
-- **mailboxes/NAME/** has Inbox.mbox and Sent.mbox, in the mboxrd form, or is a Maildir with a .Sent folder. Only the copy in Sent has a Bcc header.
+- **mailboxes/NAME/** has Inbox.mbox and Sent.mbox, in the mboxrd form, or is a Maildir with a .Sent folder. Only the copy in Sent has a Bcc header. Text with a line that begins with `From `, after any number of `>`, is quoted-printable, with that `F` as `=46`. So no line needs mboxrd's `>`, and the text reads back the same whether or not your reader removes one.
 - **conversations.txt** is an outline of the true trees.
 - **links.txt** judges the link from each message in each mailbox to its true parent. It also groups the mailbox into the threads that its In-Reply-To and References headers can rebuild. Those go by Message-ID, so messages that share an id are in one thread, and a message is listed in each thread that has a copy of it.
 - **truth.json** has all of that for your tests. Each of its `conversations` has `messages`, with `label`, `message_id`, `sender`, `date`, `subject`, `parent` and `relation`. Each of its `mailboxes` has `person`, `address`, `inbox`, `inbox_copies`, `sent`, `links` and `header_threads`. A tree has a message's id and subject as they were sent, and `inbox` has each label once. `inbox_copies` has each stored copy, in order, with `label`, `list` (null for a direct copy), `message_id` and `subject`.
@@ -132,8 +132,9 @@ Only tested:
 - The order of a person's copies from several lists, and so which of those is answered without `via`.
 - What a list changes in its copy, and that no copy's text shows who's a member.
 - Typed text, subjects, quoting and attachments, and so that they come from the right copy, and that no blind copy shows in a quoted or forwarded message.
+- That text reads back as it was written, with no `>` added in an mbox.
 - The threads by headers, the order of a message's children, and in truth.json the addresses, the Message-IDs, the copies' subjects, and the order of the folders' labels and copies.
 
-Generated scripts are compared with a plain model. They're also played with a spy who gets a blind copy of everything, and who forwards, replies and deletes. Nobody else's inbox may differ by a byte, apart from the messages that the spy sends them, which name the spy only as their sender. Nor may anyone else's mailbox differ when a spy joins every list. Python's mail library reads back the built program's output in both formats, attachments included. But in an mbox it leaves the `>` that's put before a line that begins with "From ", so the test removes that itself, and your reader may have to as well.
+Generated scripts are compared with a plain model. They're also played with a spy who gets a blind copy of everything, and who forwards, replies and deletes. Nobody else's inbox may differ by a byte, apart from the messages that the spy sends them, which name the spy only as their sender. Nor may anyone else's mailbox differ when a spy joins every list. Python's mail library reads back the built program's output in both formats, attachments included.
 
 Checked at run time: that a wait isn't negative, that a link or a deletion names a message that exists, and that a list's copy is of a message that went to that list.

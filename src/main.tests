@@ -34,7 +34,7 @@ test "each person gets an inbox and a folder of sent mail" with scenarios {
     expect paths.map(path => messages_in(path).size) == [1, 1, 0, 1, 1, 0]
 
     received = messages_in("cat/Inbox")[0]
-    expect received.ends_with("\n\nFrom noon?\n") and not received.contains("cat@")
+    expect text_of(received) == "From noon?\n" and not received.contains("cat@")
     expect messages_in("ann/Sent") == ["Bcc: Cat <cat@example.com>\n{received}"]
   })
 }

@@ -60,6 +60,7 @@ pub fn Message.footer_of(self, route: Route) -> List<Text> {
 }
 
 const max_line_bytes = 998
+const max_encoded_line_bytes = 76  // In quoted-printable.
 
 // Quoted-printable never writes "=_", so no line in that encoding can be taken for a boundary.
 const boundary_start = "=_"
@@ -211,11 +212,32 @@ fn text_part(message: Message, route: Route) -> Text {
       and footer.all(line => can_go_unencoded(line)) {
     "{start} 7bit\n\n{text}"
   } else {
-    "{start} quoted-printable\n\n{smtp.quoted_printable(text).replace("\r\n", "\n")}"
+    "{start} quoted-printable\n\n{quoted_printable(text)}"
   }
 }
 
 fn can_go_unencoded(line: Str) -> Bool {
   looks_like_boundary = line.strip_prefix("--") is some(rest) and rest.starts_with(boundary_start)
-  line.size <= max_line_bytes and not looks_like_boundary
+  line.size <= max_line_bytes and not looks_like_boundary and not is_from_line(line)
+}
+
+// An mbox puts a ">" before such a line, which only some readers remove. So no copy may have one.
+fn is_from_line(line: Str) -> Bool { line[line.skip(0, ">")..].starts_with("From ") }
+
+// Wrapping a long line can make a From line too, so this looks for them after it has encoded.
+fn quoted_printable(text: Str) -> Text {
+  var encoded = ""
+  for line in smtp.quoted_printable(text).lines() {
+    if is_from_line(line) { encoded.add(with_f_escaped(line)) } else { encoded.add(line) }
+    encoded.push('\n')
+  }
+
+  encoded
+}
+
+// Writes the F of a From line as =46, and wraps the line there if that makes it too long.
+fn with_f_escaped(line: Str) -> Text {
+  at = line.skip(0, ">")
+  (start, rest) = ("{line[..at]}=46", line[at + 1..])
+  if start.size + rest.size <= max_encoded_line_bytes { start + rest } else { "{start}=\n{rest}" }
 }
