@@ -598,3 +598,15 @@ test "a line that begins with From reads back, whether or not a > is removed" wi
     expect text_of(forward.attachments()[0].decoded_body_strict()) == expected
   })
 }
+
+test "a person's name that's too long for a folder is a mistake" with scenarios {
+  script = "person {"a".repeat(255)} \"A\" <a@x.example>\nperson {"b".repeat(256)}"
+    + each(" \"B\" <b@x.example>\n", "\n")
+  with_tool(() => {
+    write_file("s.mail", script)
+    problem = "a person's name in the script can have at most 255 characters, but this has 256"
+    expect run_command("s.mail out")
+      == CommandResult { exit_code: 1, stderr: "mailplay: s.mail:2: {problem}\n" }
+    expect read_file("out/truth.json") is none
+  })
+}
