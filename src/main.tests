@@ -610,3 +610,33 @@ test "a person's name that's too long for a folder is a mistake" with scenarios 
     expect read_file("out/truth.json") is none
   })
 }
+
+type LongText = person | list | program | label | shown_name | domain | subject
+
+test "no length of anything in a script looks like a broken disk" with scenarios {
+  (long, size, format) = (each(LongText.all), each(255, 256, 5000), each(Format.all))
+  [person, list, program, label, shown_name, domain, subject] = LongText.all.map(
+    kind => if kind == long { kind.name.pad_end(size, 'x') } else { "{kind.name}x" }
+  ) else panic("there are seven")
+
+  with_tool(() => {
+    write_file(
+      "s.mail",
+      """
+        program {program}
+          message-id fixed
+        person {person} "{shown_name}" <a@{domain}.example> uses {program}
+        mailing-list {list} <dev@x.example>
+          members {person}
+          message-id replace
+        {label}: {person} sends "{subject}" to {person}, {list}
+        """,
+    )
+    ended = run_command("s.mail out --format {format.name}")
+    if long is :domain or (long is :person and size > 255) {
+      expect ended.exit_code == 1 and ended.stderr.starts_with("mailplay: s.mail:3: ")
+    } else {
+      expect ended == CommandResult {}
+    }
+  })
+}
