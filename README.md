@@ -22,7 +22,7 @@ The first operand is the script, or `-` for standard input. The second is a fold
     cat forwards plan to bob
     ann deletes yes
 
-A statement begins at the margin, and a `#` at the start of a word begins a comment, indented or not, except in a message's text. Indented lines below a message are its text, and a message with none gets a few made-up lines. A comment at the margin ends the statement above it, so an indented line between it and the next statement is a mistake, unless it's blank or a comment. Names and labels are in lower case, and are declared before they're used.
+A statement begins at the margin, and a `#` at the start of a word begins a comment, indented or not, except in a message's text. Indented lines below a message are its text, and a message with none gets a few made-up lines. A comment at the margin ends the statement above it, so an indented line between it and the next statement is a mistake, unless it's blank or a comment. Names and labels are in lower case, and are declared before they're used. A person's name in the script names their folder, so it can have at most 255 characters. With over 64, it's too long for the default address, so give them one.
 
 | Statement | Meaning |
 |-|-|

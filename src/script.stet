@@ -53,6 +53,9 @@ pub data Draft {
 
 pub const default_program = "standard"
 
+// A person's handle names a folder, and no disk in common use takes a longer name.
+const max_person_handle_size = 255
+
 const keywords = ["mailing-list", "person", "program", "start", "wait"]
 const name_letters = ascii_set_where(c => c is 'a'..='z' | '0'..='9' | '-' | '_')
 
@@ -107,13 +110,17 @@ fn read_names(edit line: Words, wanted: Str) -> List<Text> {
   }
 }
 
-// Reads the handle, name and address that begin a person's or a list's declaration.
-fn read_contact(edit line: Words, wanted: Str) -> Person {
+fn read_new_handle(edit line: Words, wanted: Str) -> Text {
   handle = read_name(edit line, wanted)
   if keywords.has(handle) {
     fail line.mistake("'{handle}' is a keyword, so it can't be {wanted}")
   }
 
+  handle
+}
+
+// Reads the name and address that follow the handle in a person's or a list's declaration.
+fn read_contact(edit line: Words, handle: Str) -> Person {
   name = line.eat_quoted() else handle[..1].upper_ascii() + handle[1..]
   address = line.eat_as(in_angle_brackets) else "{handle}@example.com"
   if smtp.Address.parse(address) is none {
@@ -124,14 +131,22 @@ fn read_contact(edit line: Words, wanted: Str) -> Person {
 }
 
 fn parse_person(edit line: Words) -> Statement {
-  contact = read_contact(edit line, "a person")
+  handle = read_new_handle(edit line, "a person")
+  if handle.size > max_person_handle_size {
+    fail line.mistake(
+      "a person's name in the script can have at most {max_person_handle_size} characters, but this has {handle.size}"
+    )
+  }
+
+  contact = read_contact(edit line, handle)
   program = if line.eat("uses") { read_name(edit line, "a program") } else { default_program }
   zone = if line.eat("zone") { line.word_as("an offset such as +01:00", parse_zone) } else { 0 }
   :person(Person { ..contact, zone }, program)
 }
 
 fn parse_mailing_list(edit head: Words, settings: [Line]) -> Statement {
-  var list = MailingList { contact: read_contact(edit head, "a mailing list") }
+  handle = read_new_handle(edit head, "a mailing list")
+  var list = MailingList { contact: read_contact(edit head, handle) }
   head.expect_end()
 
   var members = List<Member>()
@@ -140,8 +155,8 @@ fn parse_mailing_list(edit head: Words, settings: [Line]) -> Statement {
     if line.is_at_end() { continue }
 
     if line.eat("members") {
-      for handle in read_names(edit line, "a person") {
-        members.push(Member { handle, line: setting.number })
+      for member in read_names(edit line, "a person") {
+        members.push(Member { handle: member, line: setting.number })
       }
     } else if line.eat("tag") {
       list.tag = line.quoted("a tag")
