@@ -252,9 +252,7 @@ fn last_picked_out(played: Story, owner: PersonId, ids: IdIndex, references: [Co
     if picks_out(played, owner, other) { result is some(named) and references[at..].has(named) }
   }
 
-  for at, named in reverse references {
-    invariant every later in at..references.size { not picks_out(played, owner, references[later]) }
-
+  for named in reverse references {
     if is_only_match(played, ids, named) { return named }
   }
 
