@@ -7,7 +7,7 @@ import os
 import random
 import subprocess
 
-# Each of these fits in one encoded word. NOTES.md has an open question about longer ones.
+# Each of these fits in one encoded word. Python adds a space to a longer one, as NOTES.md says.
 ENCODED = ["María José Fernández", "Müller,", "山田 太郎", "Лев Толстой", "=?UTF-8?B?eA==?=", "é" * 19]
 PLAIN = ["de la Cruz", "y", "Dr.", "(Sales)", '"D"', "O'Neil", "a\\b", "Ann  Lee", "Ann\tLee"]
 
