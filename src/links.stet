@@ -274,59 +274,3 @@ fn holds_id(played: Story, owner: PersonId, named: CopyId) -> Bool {
   played.post.routes_held(owner, named.message)
     .any(route => sent.id_of(route) == sent.id_of(named.route))
 }
-
-// Groups a mailbox's copies as far as their headers allow. Two copies that have the same id, or
-// name the same missing one, are in one thread, and a message is in each thread that has a copy of
-// it. The threads, and the messages in each, are oldest first. A message's copies keep their order,
-// with the one in Sent first.
-pub fn header_threads(played: Story, sent: [Holding], inbox: [Holding]) -> List<List<MessageId>> {
-  stored = post.copies_in(sent + inbox).sorted_by(one => Int(one.message))
-  var groups = Groups {}
-  for held in stored {
-    id = id_source(played, held)
-    for named in played.message(held.message).reply_headers.ancestors() {
-      groups.join(id, id_source(played, named))
-    }
-  }
-
-  var threads = Map<IdSource, List<MessageId>>()
-  for held in stored {
-    edit thread = threads.get_or_insert(groups.leader(id_source(played, held)), [])
-    if thread.last() != held.message { thread.push(held.message) }
-  }
-
-  threads.values()
-}
-
-// What a Message-ID was made for, which is the same for all the copies that share that id.
-type IdSource = one_copy(CopyId) | all_from(PersonId)
-
-fn id_source(played: Story, held: CopyId) -> IdSource {
-  sent = played.message(held.message)
-  if sent.has_own_id(held.route) {
-    :one_copy(held)
-  } else if sent.fixed_id is not none {
-    :all_from(played.post.heading(held.message).sender)
-  } else {
-    :one_copy(CopyId { message: held.message })
-  }
-}
-
-// Disjoint sets of ids. An id with no entry leads its own.
-type Groups { toward_leader: Map<IdSource, IdSource> = Map() }
-
-fn Groups.leader(edit self, member: IdSource) -> IdSource {
-  var current = member
-  while @toward_leader.get(current) is some(next) {
-    after_next = @toward_leader.get(next) else next
-    @toward_leader[current] = after_next  // This halves the path for the next search.
-    current = after_next
-  }
-
-  current
-}
-
-fn Groups.join(edit self, a: IdSource, b: IdSource) {
-  (leader_of_a, leader_of_b) = (@leader(a), @leader(b))
-  if leader_of_a != leader_of_b { @toward_leader[leader_of_a] = leader_of_b }
-}

@@ -1,3 +1,6 @@
+// Each script here is checked for both its verdicts and its threads, since the two can disagree.
+import ./threads { by_headers }
+
 const ann = PersonId(0)
 const cat = PersonId(2)
 
@@ -24,7 +27,7 @@ fn verdicts(script: Str, owner: PersonId) -> List<(Verdict, MessageId?)> {
 fn threads(script: Str, owner: PersonId) -> Text {
   played = story.play(script)
   (sent, inbox) = (played.post.holdings(owner, :sent), played.post.holdings(owner, :inbox))
-  header_threads(played, sent, inbox)
+  by_headers(played, post.copies_in_mailbox(sent, inbox))
     .map(thread => thread.map(id => played.label(id)).join(""))
     .join(" ")
 }

@@ -38,10 +38,6 @@ fn Message.position_of(self, route: Route) -> Int? {
 
 fn Message.list_copy(self, route: Route) -> read ListCopy? { @list_copies[try @position_of(route)] }
 
-pub fn Message.has_own_id(self, route: Route) -> Bool {
-  @list_copy(route) is some(relayed) and relayed.own_id is not none
-}
-
 // The Message-ID that one copy shows.
 pub fn Message.id_of(self, route: Route) -> Str {
   if @list_copy(route) is some(relayed) and relayed.own_id is some(own) { return own }

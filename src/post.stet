@@ -61,6 +61,12 @@ pub fn copies_in(holdings: [Holding]) -> List<CopyId> {
   holdings.flat_map(held => held.routes.map(route => CopyId { message: held.message, route }))
 }
 
+// Lists each copy in both of a mailbox's folders, oldest first. A message's copies keep their
+// order, with the one in Sent first.
+pub fn copies_in_mailbox(sent: [Holding], inbox: [Holding]) -> List<CopyId> {
+  copies_in(sent + inbox).sorted_by(stored => Int(stored.message))
+}
+
 pub type Refusal =
   | no_recipients
   | blind_copy_shown

@@ -115,6 +115,9 @@ fn Story.contacts(self, recipients: [Recipient]) -> List<Person> {
 
 pub fn Story.message(self, id: MessageId) -> read Message { @messages[Int(id)] }
 
+// The Message-ID that a copy shows. Two copies share an id exactly when this is the same for both.
+pub fn Story.id_of(self, held: CopyId) -> Str { @message(held.message).id_of(held.route) }
+
 // The script's label for a message, or else its number, as in "#3".
 pub fn Story.label(self, id: MessageId) -> Str { @labels[Int(id)] }
 

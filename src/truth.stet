@@ -6,6 +6,7 @@ import unicode
 import ./links { Finding, Verdict }
 import ./post { CopyId, Folder, Holding, MessageId, PersonId, Relation }
 import ./story { Story }
+import ./threads
 import ./trees { Node }
 
 pub data Truth { conversations: List<Conversation>, mailboxes: List<Mailbox> }
@@ -174,7 +175,7 @@ fn mailbox(played: Story, owner: PersonId) -> Mailbox {
     sent: labels_of(played, sent),
     links: links.findings(played, owner, post.copies_in(sent + inbox))
       .map(found => judged(played, found)),
-    header_threads: links.header_threads(played, sent, inbox)
+    header_threads: threads.by_headers(played, post.copies_in_mailbox(sent, inbox))
       .map(thread => thread.map(id => copy played.label(id))),
   }
 }
@@ -218,8 +219,8 @@ fn Mailbox.links_note(self) -> Text {
     @links.map(link => ["{link.message} -> {link.parent}", link.explanation()])
   for row in unicode.format_table(rows, [:left, :left]).lines() { note.add("  {row}\n") }
   if not @header_threads.is_empty() {
-    threads = @header_threads.map(thread => "({thread.join(" ")})")
-    note.add("  threads by headers: {threads.join(" ")}\n")
+    shown = @header_threads.map(thread => "({thread.join(" ")})")
+    note.add("  threads by headers: {shown.join(" ")}\n")
   }
 
   note
