@@ -1,5 +1,5 @@
 // Judges which true links can be recovered from the headers in one person's mailbox.
-import ./post { CopyId, Holding, Link, MessageId, PersonId, Route }
+import ./post { CopyId, Link, MessageId, PersonId, Route }
 import ./reply_headers { ReplyHeaders }
 import ./story { Story }
 
@@ -24,15 +24,6 @@ spec fn names_parent(headers: ReplyHeaders, parent: CopyId) -> Bool {
     or (headers.references.size > 0 and headers.references[headers.references.size - 1] == parent)
 }
 
-// Whether a mailbox has a copy of a message with the very Message-ID that `named` has. Another
-// message with the same fixed id doesn't count.
-spec fn has_id(played: Story, owner: PersonId, named: CopyId) -> Bool {
-  played.messages.get(Int(named.message)) is some(sent) and any route: Route {
-    played.post.holds_copy(owner, named.message, route)
-      and sent.id_of(route) == sent.id_of(named.route)
-  }
-}
-
 // Whether a mailbox has a copy of `held` that shows this Message-ID.
 spec fn is_held_under(played: Story, owner: PersonId, held: MessageId, id: Str) -> Bool {
   played.messages.get(Int(held)) is some(sent) and any route: Route {
@@ -50,9 +41,10 @@ spec fn picks_out(played: Story, owner: PersonId, named: CopyId) -> Bool {
 // The spec's rule for a link: it's recoverable only when this mailbox contains the evidence.
 spec fn is_judged_rightly(played: Story, owner: PersonId, found: Finding) -> Bool {
   some(sent) = played.messages.get(Int(found.message)) else return false
+  some(parent) = played.messages.get(Int(found.link.parent)) else return false
   is_named = names_parent(sent.reply_headers, found.link.source())
   is_here = played.post.holds(owner, found.link.parent)
-  is_id_here = has_id(played, owner, found.link.source())
+  is_id_here = is_held_under(played, owner, found.link.parent, parent.id_of(found.link.route))
   is_picked_out = picks_out(played, owner, found.link.source())
   match found.verdict {
     :recoverable => is_named and is_id_here and is_picked_out and found.nearest_ancestor is none
@@ -116,11 +108,6 @@ pub fn findings(played: Story, owner: PersonId, stored: [CopyId]) -> List<Findin
 
   claim every found in result { is_judged_rightly(played, owner, found) }
 
-  // Nobody is told that a link is recoverable when its parent isn't in this mailbox.
-  claim every found in result {
-    if found.verdict is :recoverable { played.post.holds(owner, found.link.parent) }
-  }
-
   // Nobody is sent to look for a message that isn't there, or that's no ancestor of this one.
   claim every found in result {
     if found.nearest_ancestor is some(ancestor) {
@@ -128,7 +115,7 @@ pub fn findings(played: Story, owner: PersonId, stored: [CopyId]) -> List<Findin
     }
   }
 
-  // A correct reader can't be led to another message than the one that a finding promises.
+  // A correct reader finds the message that a finding promises, and can't be led to another.
   claim every found in result {
     if found.verdict is :recoverable { picks_out(played, owner, found.link.source()) }
   }
@@ -153,17 +140,13 @@ pub fn findings(played: Story, owner: PersonId, stored: [CopyId]) -> List<Findin
   all_found
 }
 
-// What a reader finds who looks up a Message-ID in a mailbox.
-type Match = only(MessageId) | several
+// The messages that a reader finds who looks up each Message-ID in a mailbox.
+type IdIndex = Map<Str, Set<MessageId>>
 
-type IdIndex = Map<Str, Match>
-
-// Whether `ids` has `:only` for just those ids that pick out one message in `owner`'s mailbox.
 spec fn is_index_of(ids: IdIndex, played: Story, owner: PersonId) -> Bool {
   every id: Str {
-    every one: MessageId {
-      (ids.get(id) == :only(one))
-        == every held: MessageId { is_held_under(played, owner, held, id) == (held == one) }
+    every held: MessageId {
+      (ids.get(id) is some(found) and found.has(held)) == is_held_under(played, owner, held, id)
     }
   }
 }
@@ -173,42 +156,16 @@ fn index_ids(played: Story, owner: PersonId, stored: [CopyId]) -> IdIndex {
 
   claim is_index_of(result, played, owner)
 
-  shown = stored.map(one => (played.message(one.message).id_of(one.route), one.message))
-  prove every id: Str {
-    every one: MessageId {
-      shown.has((id, one)) == is_held_under(played, owner, one, id)
-    }
-  }
-
-  indexed(shown)
-}
-
-// `shown` has each copy's Message-ID, with the message that it's a copy of.
-fn indexed(shown: [(Str, MessageId)]) -> IdIndex {
-  claim every id: Str {
-    every one: MessageId {
-      (result.get(id) == :only(one))
-        == every held: MessageId { shown.has((id, held)) == (held == one) }
-    }
-  }
-
   var ids = IdIndex()
-  for done, (id, one) in shown {
-    invariant every (key, held) in shown[..done] {
-      ids.get(key) == :only(held) or ids.get(key) == :several
-    }
-
-    invariant every key, found in ids {
-      match found {
-        :only(held) => shown[..done].has((key, held))
-        :several => every held: MessageId {
-          any other: MessageId { other != held and shown[..done].has((key, other)) }
-        }
+  for done, one in stored {
+    invariant every id: Str {
+      every held: MessageId {
+        (ids.get(id) is some(found) and found.has(held))
+          == any other in stored[..done] { other.message == held and played.id_of(other) == id }
       }
     }
 
-    edit found = ids.get_or_insert(id, :only(one))
-    if found != :only(one) { found = :several }
+    ids.get_or_insert(played.id_of(one), Set()).add(one.message)
   }
 
   ids
@@ -226,16 +183,10 @@ fn judge(played: Story, owner: PersonId, ids: IdIndex, id: MessageId, link: Link
     return Finding { message: id, link, verdict: :headers_dropped }
   }
 
-  if is_only_match(played, ids, link.source()) {
-    return Finding { message: id, link, verdict: :recoverable }
-  }
-
-  verdict: Verdict = if holds_id(played, owner, link.source()) {
-    :ambiguous
-  } else if played.post.holds(owner, link.parent) {
-    :id_changed
-  } else {
-    :parent_missing
+  verdict: Verdict = match look_up(played, ids, link.source()) {
+    :alone => return Finding { message: id, link, verdict: :recoverable }
+    :among_others => :ambiguous
+    :absent => if played.post.holds(owner, link.parent) { :id_changed } else { :parent_missing }
   }
 
   nearest = last_picked_out(played, owner, ids, headers.references)
@@ -253,24 +204,26 @@ fn last_picked_out(played: Story, owner: PersonId, ids: IdIndex, references: [Co
   }
 
   for named in reverse references {
-    if is_only_match(played, ids, named) { return named }
+    if look_up(played, ids, named) is :alone { return named }
   }
 
   none
 }
 
-fn is_only_match(played: Story, ids: IdIndex, named: CopyId) -> Bool {
+// What a reader finds who looks up the Message-ID of one copy: its message and no other, its
+// message among others, or not its message, even if another has the same fixed id.
+type Match = alone | among_others | absent
+
+fn look_up(played: Story, ids: IdIndex, named: CopyId) -> Match {
   claim every owner: PersonId {
-    if is_index_of(ids, played, owner) { result == picks_out(played, owner, named) }
+    if is_index_of(ids, played, owner) {
+      (result is :alone) == picks_out(played, owner, named)
+        and (result is not :absent)
+          == is_held_under(played, owner, named.message, played.id_of(named))
+    }
   }
 
-  ids.get(played.message(named.message).id_of(named.route)) == :only(named.message)
-}
-
-fn holds_id(played: Story, owner: PersonId, named: CopyId) -> Bool {
-  claim result == has_id(played, owner, named)
-
-  sent = played.message(named.message)
-  played.post.routes_held(owner, named.message)
-    .any(route => sent.id_of(route) == sent.id_of(named.route))
+  found = ids.get(played.id_of(named)) else return :absent
+  if not found.has(named.message) { return :absent }
+  if found.all(held => held == named.message) { :alone } else { :among_others }
 }

@@ -313,17 +313,6 @@ pub fn Post.holds(self, owner: PersonId, message: MessageId) -> Bool {
   @envelopes.get(Int(message)) is some(envelope) and envelope.refusal_to_use(owner) is none
 }
 
-// The routes of a person's copies of a message, in either folder.
-pub fn Post.routes_held(self, owner: PersonId, message: MessageId) -> List<Route> {
-  claim every route: Route { result.has(route) == @holds_copy(owner, message, route) }
-
-  if not @holds(owner, message) { return [] }
-  envelope = @envelopes[Int(message)]
-  var routes = envelope.routes_to(owner)
-  if envelope.heading.sender == owner { routes.push(:direct) }
-  routes
-}
-
 // The first way that a message reached a person, if any did.
 pub fn Post.first_route(self, person: PersonId, message: MessageId) -> Route? {
   claim @is_first_route(person, message, result else :direct)
