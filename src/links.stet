@@ -89,9 +89,9 @@ spec fn lists_mailbox(stored: [CopyId], played: Story, owner: PersonId) -> Bool 
 }
 
 // Judges the link of each message that `owner` holds, apart from those that begin a conversation.
-// `stored` is every copy in their mailbox.
+// `stored` is every copy in their mailbox, oldest first.
 pub fn findings(played: Story, owner: PersonId, stored: [CopyId]) -> List<Finding> {
-  proved require lists_mailbox(stored, played, owner)
+  proved require lists_mailbox(stored, played, owner) and post.is_oldest_first(stored)
 
   // Each finding is about a true link of a message in this mailbox, and each of those has one.
   claim every found in result {
@@ -130,14 +130,28 @@ pub fn findings(played: Story, owner: PersonId, stored: [CopyId]) -> List<Findin
 
   ids = index_ids(played, owner, stored)
   var all_found = List<Finding>()
-  for at in 0..played.messages.size {
-    id = MessageId(at)
-    if played.post.holds(owner, id) and played.post.link(id) is some(link) {
-      all_found.push(judge(played, owner, ids, id, link))
-    }
+  for id in messages_held(played, owner, stored) {
+    if played.post.link(id) is some(link) { all_found.push(judge(played, owner, ids, id, link)) }
   }
 
   all_found
+}
+
+// Each message that has a copy in the mailbox, once.
+fn messages_held(played: Story, owner: PersonId, stored: [CopyId]) -> List<MessageId> {
+  proved require lists_mailbox(stored, played, owner) and post.is_oldest_first(stored)
+
+  claim every id: MessageId { result.has(id) == played.post.holds(owner, id) } by {
+    post.held_message_has_a_copy(played.post, owner, id)
+  }
+
+  claim every later, id in result {
+    every earlier in 0..later { Int(result[earlier]) < Int(id) }
+  }
+
+  var held = stored.map(one => one.message)
+  held.dedup()
+  held
 }
 
 // The messages that a reader finds who looks up each Message-ID in a mailbox.

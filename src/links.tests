@@ -17,17 +17,19 @@ fn chain(program: Str) -> Text {
     """
 }
 
+fn copies_held(played: Story, owner: PersonId) -> List<CopyId> {
+  post.copies_in_mailbox(played.post.holdings(owner, :sent), played.post.holdings(owner, :inbox))
+}
+
 fn verdicts(script: Str, owner: PersonId) -> List<(Verdict, MessageId?)> {
   played = story.play(script)
-  (sent, inbox) = (played.post.holdings(owner, :sent), played.post.holdings(owner, :inbox))
-  findings(played, owner, post.copies_in(sent + inbox))
+  findings(played, owner, copies_held(played, owner))
     .map(found => (found.verdict, found.nearest_ancestor))
 }
 
 fn threads(script: Str, owner: PersonId) -> Text {
   played = story.play(script)
-  (sent, inbox) = (played.post.holdings(owner, :sent), played.post.holdings(owner, :inbox))
-  by_headers(played, post.copies_in_mailbox(sent, inbox))
+  by_headers(played, copies_held(played, owner))
     .map(thread => thread.map(id => played.label(id)).join(""))
     .join(" ")
 }

@@ -61,9 +61,18 @@ pub fn copies_in(holdings: [Holding]) -> List<CopyId> {
   holdings.flat_map(held => held.routes.map(route => CopyId { message: held.message, route }))
 }
 
+pub spec fn is_oldest_first(copies: [CopyId]) -> Bool {
+  every later, stored in copies {
+    every earlier in 0..later { Int(copies[earlier].message) <= Int(stored.message) }
+  }
+}
+
 // Lists each copy in both of a mailbox's folders, oldest first. A message's copies keep their
 // order, with the one in Sent first.
 pub fn copies_in_mailbox(sent: [Holding], inbox: [Holding]) -> List<CopyId> {
+  claim is_oldest_first(result)
+  claim every stored: CopyId { result.has(stored) == copies_in(sent + inbox).has(stored) }
+
   copies_in(sent + inbox).sorted_by(stored => Int(stored.message))
 }
 
@@ -311,6 +320,17 @@ pub fn Post.holds(self, owner: PersonId, message: MessageId) -> Bool {
   claim result == (Int(message) < @envelopes.size and is_held(@envelopes[Int(message)], owner))
 
   @envelopes.get(Int(message)) is some(envelope) and envelope.refusal_to_use(owner) is none
+}
+
+pub proof fn held_message_has_a_copy(post: Post, owner: PersonId, message: MessageId) {
+  claim post.holds(owner, message) == any route: Route { post.holds_copy(owner, message, route) }
+
+  if post.holds(owner, message) {
+    prove post.holds_copy(owner, message, :direct)
+      or any mailing in post.envelopes[Int(message)].mailings {
+        post.holds_copy(owner, message, :via(mailing.list))
+      }
+  }
 }
 
 // The first way that a message reached a person, if any did.

@@ -127,7 +127,7 @@ pub fn of(played: Story) -> Truth {
   claim every at, held in result.mailboxes {
     owner = PersonId(at)
     (sent, inbox) = (played.post.holdings(owner, :sent), played.post.holdings(owner, :inbox))
-    all_found = links.findings(played, owner, post.copies_in(sent + inbox))
+    all_found = links.findings(played, owner, post.copies_in_mailbox(sent, inbox))
     held.links.size == all_found.size
       and every i, found in all_found { reports(held.links[i], played, found) }
   }
@@ -167,15 +167,15 @@ fn mailbox(played: Story, owner: PersonId) -> Mailbox {
 
   inbox = played.post.holdings(owner, :inbox)
   sent = played.post.holdings(owner, :sent)
+  stored = post.copies_in_mailbox(sent, inbox)
   Mailbox {
     person: played.person(owner).handle,
     address: played.person(owner).address,
     inbox: labels_of(played, inbox),
-    inbox_copies: post.copies_in(inbox).map(stored => stored_copy(played, stored)),
+    inbox_copies: post.copies_in(inbox).map(one => stored_copy(played, one)),
     sent: labels_of(played, sent),
-    links: links.findings(played, owner, post.copies_in(sent + inbox))
-      .map(found => judged(played, found)),
-    header_threads: threads.by_headers(played, post.copies_in_mailbox(sent, inbox))
+    links: links.findings(played, owner, stored).map(found => judged(played, found)),
+    header_threads: threads.by_headers(played, stored)
       .map(thread => thread.map(id => copy played.label(id))),
   }
 }
