@@ -1,7 +1,7 @@
 // Writes each person's mailbox.
 import file_trees { TreeWriter }
 import extra/mbox
-import ./message
+import ./mail_text
 import ./post { Folder, Holding, PersonId, Route }
 import ./story { Story }
 
@@ -34,7 +34,8 @@ table path_suffix(format: Format, folder: Folder) -> Str {
 }
 
 fn copy_text(played: Story, held: Holding, route: Route) -> Text {
-  message.copy_text(played.message(held.message), route, played.persons(held.bcc), played.messages)
+  sent = played.message(held.message)
+  mail_text.copy_text(sent, route, played.persons(held.bcc), played.messages)
 }
 
 fn add_mbox(edit tree: TreeWriter, path: Str, played: Story, holdings: [Holding]) {

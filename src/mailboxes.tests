@@ -549,7 +549,7 @@ fn expect_one_message_for_each_id(scripts: [Text]) {
     played = story.play(script)
     for sent in played.messages {
       routes = [Route.direct] + sent.list_copies.map(relayed => Route.via(relayed.list))
-      received = routes.map(route => message.copy_text(sent, route, [], played.messages))
+      received = routes.map(route => mail_text.copy_text(sent, route, [], played.messages))
       for route in routes {
         if sent.id_of(route) == "{sent.sender.handle}.fixed@example.com" { continue }
         first_seen = by_id.get_or_insert(sent.id_of(route), received)
