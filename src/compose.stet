@@ -1,10 +1,11 @@
 // Does what a person's mail program does when they press Send.
 import ./filler
 import ./habits { Habits }
+import ./ids
 import ./message { ListCopy, Message }
-import ./post { Link, ListId }
+import ./post { CopyId, Link, ListId }
 import ./quoting
-import ./reply_headers
+import ./reply_headers { ReplyHeaders }
 import ./script { MailingList, Person }
 import ./subjects
 
@@ -26,7 +27,7 @@ pub fn compose(window: Window, program: Habits, earlier: [Message]) -> Message {
   claim result.sender == window.sender and result.to == window.to and result.cc == window.cc
   claim result.sent_at == window.sent_at
 
-  claim result.has_right_ids(program.message_id is :fixed)
+  claim ids.has_right_ids(result, program.message_id is :fixed)
 
   typed = if window.text.is_empty() {
     filler.text(window.sent_at, window.sender, window.to, window.link?.relation)
@@ -34,46 +35,55 @@ pub fn compose(window: Window, program: Habits, earlier: [Message]) -> Message {
     window.text
   }
 
-  var composed = Message {
-    unique_id: "",
-    fixed_id: if program.message_id is :fixed { message.fixed_id(window.sender) } else { none },
+  signed = quoting.signed(typed, program)
+  contents = if window.link is some(link) {
+    built_on(earlier[Int(link.parent)], link, signed, program)
+  } else {
+    Contents { lines: signed }
+  }
+
+  composed = Message {
+    unique_id: ids.not_made_yet,
     sent_at: window.sent_at,
     sender: window.sender,
     to: window.to,
     cc: window.cc,
-    subject: "",
+    subject: subjects.shortened(window.subject else contents.subject, program),
+    reply_headers: contents.reply_headers,
     mailer: program.mailer,
-    lines: quoting.signed(typed, program),
+    lines: contents.lines,
+    attachment: contents.attachment,
+    list_copies: window.lists.map(((list, settings)) => ListCopy { list, settings }),
   }
 
-  var parent_id = ""
-  if window.link is some(link) {
-    parent = earlier[Int(link.parent)]
-    parent_id = parent.id_of(link.route)
-    build_on(edit composed, parent, link, program)
-  }
-
-  composed.subject = subjects.shortened(window.subject else composed.subject, program)
-  composed.list_copies = window.lists.map(((list, settings)) => ListCopy { list, settings })
-  composed.unique_id = message.new_id(composed, parent_id, earlier)
-  composed.add_list_ids()
-  composed
+  ids.with_ids(composed, program.message_id is :fixed, contents.parent_id, earlier)
 }
 
-// Adds what a program takes from the message that's being answered or forwarded.
-fn build_on(edit composed: Message, parent: Message, link: Link, program: Habits) {
-  composed.subject = subjects.derived(parent.subject_of(link.route), link.relation, program)
-  composed.reply_headers = reply_headers.derived(link, parent.reply_headers, program)
-  if link.relation is not :forward {
-    composed.lines = quoting.reply(composed.lines, parent, link.route, program)
-    return
+// The parts of a message that depend on the one that it answers or forwards. The defaults are for a
+// message that begins a conversation.
+data Contents {
+  parent_id: Text = "",
+  subject: Text = "",  // A typed subject takes its place.
+  reply_headers: ReplyHeaders = ReplyHeaders {},
+  lines: List<Text>,
+  attachment: CopyId? = none,
+}
+
+fn built_on(parent: Message, link: Link, typed: [Text], program: Habits) -> Contents {
+  (lines, attachment): (List<Text>, CopyId?) = if link.relation is not :forward {
+    (quoting.reply(typed, parent, link.route, program), none)
+  } else {
+    match program.forwarding {
+      :attached => (typed, link.source())
+      :inline => (quoting.inline_forward(typed, parent, link.route, program), parent.attachment)
+    }
   }
 
-  match program.forwarding {
-    :attached => composed.attachment = link.source()
-    :inline => {
-      composed.lines = quoting.inline_forward(composed.lines, parent, link.route, program)
-      composed.attachment = parent.attachment
-    }
+  Contents {
+    parent_id: parent.id_of(link.route),
+    subject: subjects.derived(parent.subject_of(link.route), link.relation, program),
+    reply_headers: reply_headers.derived(link, parent.reply_headers, program),
+    lines,
+    attachment,
   }
 }

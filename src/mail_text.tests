@@ -83,14 +83,12 @@ test "a list with no settings adds only its two headers" {
 
 test "a list's settings change its own copy, and not the direct one" {
   sent = lunch_for(busy_dev)
-  id = sent.id_of(via_dev)
-  expect id.starts_with("19700101000000.") and id.ends_with("@lists.example")
   expect copy_text(sent, via_dev, [], []) == """
     From: Ann Lee <ann@lee.example>
     To: Developers <dev@lists.example>
     Subject: [dev] Lunch
     Date: Thu, 1 Jan 1970 01:00:00 +0100
-    Message-ID: <{id}>
+    Message-ID: <1@lists.example>
     Reply-To: Developers <dev@lists.example>
     List-Id: Developers <dev.lists.example>
     List-Post: <mailto:dev@lists.example>

@@ -1,8 +1,4 @@
 // A composed message, and how the copies of it differ.
-import codec
-import sha256
-import time
-import ./mail_text
 import ./post { CopyId, ListId, Route }
 import ./reply_headers { ReplyHeaders }
 import ./script { MailingList, Person }
@@ -54,76 +50,6 @@ pub fn Message.subject_of(self, route: Route) -> Text {
 pub fn Message.footer_of(self, route: Route) -> List<Text> {
   relayed = @list_copy(route) else return []
   if relayed.settings.footer.is_empty() { [] } else { ["", relayed.settings.footer] }
-}
-
-// The time keeps a script's ids apart, since it sends one message at a time. The hash keeps them
-// apart from other scripts' ids, so that several outputs can be loaded into one server. It covers
-// all of a direct copy, and what each list will change. It mustn't cover Bcc or a list's members,
-// or a reader could test a guess at who got a copy.
-pub fn new_id(message: Message, parent_id: Str, all: [Message]) -> Text {
-  changes = message.list_copies.map(relayed => {
-    list = relayed.settings
-    "\n{list.contact.address}\n{list.tag}\n{list.footer}\n{list.reply_to.name} {list.message_id.name}"
-  })
-
-  contents = mail_text.copy_text(message, :direct, [], all) + parent_id + changes.join("")
-  hashed_id(message.sent_at, contents, message.sender)
-}
-
-// Gives an id to the copy from each list that replaces them. The message must have its own by now.
-pub fn Message.add_list_ids(edit self) {
-  for edit relayed in @list_copies {
-    list = relayed.settings.contact
-    if relayed.settings.message_id is :replace {
-      relayed.own_id = hashed_id(@sent_at, "{@unique_id} {list.address}", list)
-    }
-  }
-}
-
-fn hashed_id(sent_at: Moment, contents: Str, issuer: Person) -> Text {
-  claim not looks_fixed(result)
-
-  (to_the_second, _) = time.format(sent_at).cut('.')
-  digits = to_the_second.bytes.filter(byte => byte.is_digit()).utf8_lossy()
-  hash = sha256.sha256(contents)
-  "{digits}.{codec.hex(hash[..8])}@{domain_of(issuer)}"
-}
-
-// The one id of a person whose program reuses it.
-pub fn fixed_id(sender: Person) -> Text {
-  claim is_fixed_id_of(result, sender)
-
-  "{sender.handle}.fixed@{domain_of(sender)}"
-}
-
-// Whether `id` is NAME.fixed@DOMAIN, with this person's name in the script and their domain.
-pub spec fn is_fixed_id_of(id: Str, person: Person) -> Bool {
-  (local, domain) = id.cut_last('@')
-  looks_fixed(id)
-    and local.strip_suffix(".fixed") == person.handle
-    and domain == person.address.cut_last('@').1
-}
-
-spec fn looks_fixed(id: Str) -> Bool { id.cut_last('@').0.ends_with(".fixed") }
-
-// Whether this message has its sender's fixed id exactly if `is_fixed`, and none of its other ids
-// could be taken for anyone's.
-pub spec fn Message.has_right_ids(self, is_fixed: Bool) -> Bool {
-  opaque
-
-  (if @fixed_id is some(fixed) {
-    is_fixed and is_fixed_id_of(fixed, @sender)
-  } else {
-    not is_fixed
-  })
-    and not looks_fixed(@unique_id)
-    and every relayed in @list_copies {
-      if relayed.own_id is some(own) { not looks_fixed(own) }
-    }
-}
-
-fn domain_of(contact: Person) -> Str {
-  contact.address.cut_last('@').1 else panic("an address was checked when it was read")
 }
 
 // The unique id without its domain. These names sort by time.

@@ -20,15 +20,14 @@ pub const dev = MailingList {
 
 pub const via_dev = Route.via(ListId(0))
 
+// If the list replaces ids, its copy has the id 1@lists.example.
 pub fn lunch_for(settings: MailingList) -> Message {
-  var sent = Message {
+  own_id: Text? = if settings.message_id is :replace { "1@lists.example" } else { none }
+  Message {
     ..lunch(),
     to: [settings.contact],
-    list_copies: [ListCopy { list: ListId(0), settings }],
+    list_copies: [ListCopy { list: ListId(0), settings, own_id }],
   }
-
-  sent.add_list_ids()
-  sent
 }
 
 pub const busy_dev = MailingList {
@@ -46,28 +45,4 @@ test "the copies' file names differ, and sort in the order of delivery" {
   flags = each("", ":2,")
   names = routes.map(route => sent.file_name(route) + flags)
   expect names.is_sorted() and Set.of(names).size == 13
-}
-
-test "an id has the time, a hash of the contents and the sender's domain" {
-  id = new_id(lunch(), "", [])
-  expect id.starts_with("19700101000000.") and id.ends_with("@lee.example")
-  expect id != new_id(Message { ..lunch(), subject: "Dinner" }, "", [])
-  expect id != new_id(lunch(), "0@lee.example", [])
-}
-
-test "the same words sent a second later have another id" (seconds: i32) {
-  sent_at = Moment.from_seconds(seconds)
-  expect new_id(Message { ..lunch(), sent_at }, "", [])
-    != new_id(Message { ..lunch(), sent_at: sent_at + 1s }, "", [])
-}
-
-test "a message has another id if its list would send another copy" {
-  other = each(
-    MailingList { ..dev, tag: "x" },
-    MailingList { ..dev, footer: "x" },
-    MailingList { ..dev, reply_to: :list },
-    MailingList { ..dev, message_id: :replace },
-  )
-
-  expect new_id(lunch_for(other), "", []) != new_id(lunch_for(dev), "", [])
 }

@@ -5,6 +5,7 @@ part story_rules
 import ./addressing { Named }
 import ./compose
 import ./habits { Habits }
+import ./ids
 import ./message { Message }
 import ./post {
   CopyId, Folder, Heading, Link, ListId, MessageId, PersonId, Post, Recipient, Refusal, Route,
@@ -61,7 +62,7 @@ pub type Story {
   }
   // A message has a fixed id exactly if its sender's program has that habit.
   claim every at, sent in @messages {
-    sent.has_right_ids(uses_fixed_id(@programs_used, @post.heading(MessageId(at)).sender))
+    ids.has_right_ids(sent, uses_fixed_id(@programs_used, @post.heading(MessageId(at)).sender))
   }
   // Reply headers say nothing false about where a message came from.
   claim every at, sent in @messages {

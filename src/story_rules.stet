@@ -62,7 +62,7 @@ spec fn uses_fixed_id(programs_used: [Habits], person: PersonId) -> Bool {
 pub proof fn sent_mail_has_fixed_id(played: Story, me: PersonId, id: MessageId, route: Route) {
   require uses_fixed_id(played.programs_used, me) and played.post.has_copy_in(me, :sent, id, route)
 
-  claim message.is_fixed_id_of(played.messages[Int(id)].id_of(route), played.people[Int(me)])
+  claim ids.is_fixed_id_of(played.messages[Int(id)].id_of(route), played.people[Int(me)])
 }
 
 // No copy of anyone else's message has my fixed id, and nor has mine unless my program has that
@@ -70,7 +70,7 @@ pub proof fn sent_mail_has_fixed_id(played: Story, me: PersonId, id: MessageId, 
 pub proof fn fixed_id_is_only_mine(played: Story, me: PersonId, id: MessageId, route: Route) {
   require Int(me) < played.people.size and Int(id) < played.messages.size
 
-  claim if message.is_fixed_id_of(played.messages[Int(id)].id_of(route), played.people[Int(me)]) {
+  claim if ids.is_fixed_id_of(played.messages[Int(id)].id_of(route), played.people[Int(me)]) {
     played.post.heading(id).sender == me and uses_fixed_id(played.programs_used, me)
   }
 }
