@@ -1,7 +1,6 @@
 // Writes header fields in ASCII, as RFC 5322 and RFC 2047 describe. A field's value is built as a
 // list of words, so that it can be folded between any two of them.
 import codec
-import smtp
 import time
 import ./script { Person }
 
@@ -48,7 +47,7 @@ pub fn address_words(people: [Person]) -> List<Text> {
   var words = List<Text>()
   for at, person in people {
     words += name_words(person.name)
-    address = header_address(person.address)
+    address = person.header_address()
     words.push(if at + 1 < people.size { "<{address}>," } else { "<{address}>" })
   }
 
@@ -57,16 +56,10 @@ pub fn address_words(people: [Person]) -> List<Text> {
 
 // The fields that say which list a copy came through, as in RFC 2919 and RFC 2369.
 pub fn list_fields(list: Person) -> Text {
-  (local, some(domain)) =
-    header_address(list.address).cut_last('@') else panic("an address was checked when it was read")
+  (local, domain) = (list.header_address().cut_last('@').0, list.domain())
   url = "mailto:{local.percent_encode(mailto_safe)}@{domain.percent_encode(mailto_safe)}"
   field("List-Id", name_words(list.name) + ["<{list.address.replace("@", ".")}>"])
     + field("List-Post", ["<{url}>"])
-}
-
-// An address with a stray dot, such as a..b@example.com, is valid only with quotes around "a..b".
-fn header_address(address: Str) -> Text {
-  (smtp.Address.parse(address) else panic("an address was checked when it was read")).smtp_text()
 }
 
 // Some readers add a space between two encoded words in a name, or tidy the spaces inside one. So

@@ -59,14 +59,14 @@ fn hashed_id(sent_at: Moment, contents: Str, issuer: Person) -> Text {
   (to_the_second, _) = time.format(sent_at).cut('.')
   digits = to_the_second.bytes.filter(byte => byte.is_digit()).utf8_lossy()
   hash = sha256.sha256(contents)
-  "{digits}.{codec.hex(hash[..8])}@{domain_of(issuer)}"
+  "{digits}.{codec.hex(hash[..8])}@{issuer.domain()}"
 }
 
 // The one id of a person whose program reuses it.
 fn fixed_id(sender: Person) -> Text {
   claim is_fixed_id_of(result, sender)
 
-  "{sender.handle}.fixed@{domain_of(sender)}"
+  "{sender.handle}.fixed@{sender.domain()}"
 }
 
 // Whether `id` is NAME.fixed@DOMAIN, with this person's name in the script and their domain.
@@ -91,8 +91,4 @@ pub spec fn has_right_ids(message: Message, is_fixed: Bool) -> Bool {
     and every relayed in message.list_copies {
       if relayed.own_id is some(own) { not looks_fixed(own) }
     }
-}
-
-fn domain_of(contact: Person) -> Str {
-  contact.address.cut_last('@').1 else panic("an address was checked when it was read")
 }
