@@ -136,6 +136,26 @@ test "a list shares no handle or address with a person or another list" {
     == "8: dev already has the address <DEV@example.com>"
 }
 
+test "of two mistakes in a program, the earlier is reported" {
+  setting = each("quote sideways", `mailer "open`)
+  expect mistake_after_opening("program mutt like pine\n  {setting}")
+    == "6: there's already a program called mutt"
+  expect mistake_after_opening("program x like pine\n  {setting}")
+    .starts_with("6: there's no program called pine, only ")
+  expect mistake_after_opening("program mutt x\n  {setting}")
+    == "6: expected the end of the line, but found 'x'"
+  expect mistake_after_opening("program x\n  quote above x\n  {setting}")
+    == "7: expected the end of the line, but found 'x'"
+}
+
+test "a list's settings are read before any of its names is looked up" {
+  opening_lines = each("mailing-list ann\n  members bob", "mailing-list dev\n  members eve")
+  expect mistake_after_opening("{opening_lines}\n  reply-to all\n  tag \"open")
+    == "8: expected 'sender' or 'list', but found 'all'"
+  expect mistake_after_opening("mailing-list ann\n  members eve")
+    == "6: there's already a person called ann"
+}
+
 test "only a member leaves, and only someone else joins" {
   expect mistake_after_list("bob leaves dev\nbob joins dev\ncat joins dev") == "no mistake"
   expect mistake_after_list(each("bob joins dev", "  members bob"))
