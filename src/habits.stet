@@ -1,5 +1,5 @@
 // The habits that tell mail programs apart, and the settings that choose them in a script.
-import ./words { Line, Mistake, Words }
+import ./words { Words }
 
 pub data Habits {
   mailer: Text = "",  // What it calls itself in X-Mailer.
@@ -13,7 +13,7 @@ pub data Habits {
   writes_in_reply_to: Bool = true,
   references: References = :full,
   links_forwards: Bool = false,  // Whether a forward has reply headers too.
-  message_id: IdChoice = :new,
+  message_id: ProgramIdPolicy = :new,
 }
 
 pub type SubjectLimit = Int where it >= 1
@@ -42,15 +42,12 @@ pub type References =
   | nothing  // It leaves the header out.
 
 // Which Message-ID a program puts on what it sends.
-pub type IdChoice =
+pub type ProgramIdPolicy =
   | new    // Another for each message.
   | fixed  // The same for all of one person's messages.
 
 // Applies one of the indented lines below `program`.
-pub fn Habits.set(edit self, setting: Line) {
-  var line = Words(setting)
-  if line.is_at_end() { return }
-
+pub fn Habits.set(edit self, edit line: Words) {
   if line.eat("mailer") {
     @mailer = line.quoted("a name")
   } else if line.eat("reply-prefix") {
@@ -58,33 +55,27 @@ pub fn Habits.set(edit self, setting: Line) {
   } else if line.eat("forward-prefix") {
     @forward_prefix = line.quoted("a prefix").trim()
   } else if line.eat("prefixes") {
-    @prefixing = line.word_as(one_of(Prefixing.all.map(choice => choice.name)), Prefixing.from_name)
+    @prefixing = line.one_of(Prefixing.all)
   } else if line.eat("subject-limit") {
     @subject_limit = read_limit(edit line)
   } else if line.eat("quote") {
-    @quoting = line.word_as(one_of(Quoting.all.map(choice => choice.name)), Quoting.from_name)
+    @quoting = line.one_of(Quoting.all)
   } else if line.eat("forward") {
-    @forwarding =
-      line.word_as(one_of(Forwarding.all.map(choice => choice.name)), Forwarding.from_name)
+    @forwarding = line.one_of(Forwarding.all)
   } else if line.eat("signature") {
     @signature = line.quoted("a signature")
   } else if line.eat("in-reply-to") {
     @writes_in_reply_to = read_yes_or_no(edit line)
   } else if line.eat("references") {
-    @references =
-      line.word_as(one_of(References.all.map(choice => choice.name)), References.from_name)
+    @references = line.one_of(References.all)
   } else if line.eat("link-forwards") {
     @links_forwards = read_yes_or_no(edit line)
   } else if line.eat("message-id") {
-    @message_id = line.word_as(one_of(IdChoice.all.map(choice => choice.name)), IdChoice.from_name)
+    @message_id = line.one_of(ProgramIdPolicy.all)
   } else {
     fail line.expected("a habit, such as 'quote', 'prefixes' or 'references'")
   }
-
-  line.expect_end()
 }
-
-fn one_of(names: [Str]) -> Text { "one of {names.join(", ")}" }
 
 fn read_limit(edit line: Words) -> SubjectLimit? {
   if line.eat("no") { return none }

@@ -1,6 +1,8 @@
+import ./words { Line, Mistake }
+
 fn after(setting: Str) -> Habits {
   var program = Habits {}
-  program.set(Line { number: 7, text: setting })
+  words.each_setting([Line { number: 7, text: setting }], (edit line) => program.set(edit line))
   program
 }
 

@@ -1,13 +1,14 @@
 // Reads one statement of a script. Looking up the names that it uses is left to the story.
 import smtp
 import time
+import ./habits { Habits }
 import ./post { Relation }
 import ./words { Line, Mistake, Paragraph, Words }
 
 pub type Statement =
   | start(Moment)
   | wait(Wait)
-  | program(name: Text, like: Text, settings: List<Line>)
+  | program(name: Text, Habits)
   | person(Person, program: Text)
   | mailing_list(MailingList, members: List<Member>)
   | membership(person: Text, list: Text, is_joining: Bool)
@@ -36,11 +37,13 @@ pub data MailingList {
   tag: Text = "",
   footer: Text = "",
   reply_to: ReplyTo = :sender,
-  message_id: IdPolicy = :keep,
+  message_id: ListIdPolicy = :keep,
 }
 
 pub type ReplyTo = sender | list
-pub type IdPolicy = keep | replace
+
+// Whether a list's copy has the sender's Message-ID, or one of its own.
+pub type ListIdPolicy = keep | replace
 
 // A name on one of a list's `members` lines.
 pub data Member { handle: Text, line: Int }
@@ -67,7 +70,12 @@ const max_person_handle_size = 255
 const keywords = ["mailing-list", "person", "program", "start", "wait"]
 const name_letters = ascii_set_where(c => c is 'a'..='z' | '0'..='9' | '-' | '_')
 
-pub fn parse(paragraph: Paragraph) -> Statement {
+// `starting_habits` takes a new program's name and that of the one that it's like, and gives the
+// habits that its settings then change. It may refuse either name.
+pub fn parse<E>(
+  paragraph: Paragraph,
+  starting_habits: fn(Str, Str) -> Habits fails E,
+) -> Statement {
   var line = Words(paragraph.head)
   statement: Statement = if line.eat("start") {
     :start(line.word_as("a time such as 2024-03-04T09:00:00Z", time.parse_moment))
@@ -78,15 +86,13 @@ pub fn parse(paragraph: Paragraph) -> Statement {
   } else if line.eat("mailing-list") {
     parse_mailing_list(edit line, paragraph.body)
   } else if line.eat("program") {
-    name = read_name(edit line, "a program")
-    like = if line.eat("like") { read_name(edit line, "a program") } else { default_program }
-    :program(name, like, paragraph.body)
+    parse_program(edit line, paragraph.body, starting_habits)
   } else {
     parse_action(edit line, paragraph.body.map(typed => typed.text))
   }
 
   line.expect_end()
-  takes_lines = statement is :message(_) | :program(_, _, _) | :mailing_list(_, _)
+  takes_lines = statement is :message(_) | :program(_, _) | :mailing_list(_, _)
   if not takes_lines
       and paragraph.body.first_where(one => not one.is_blank_or_comment()) is some(extra) {
     fail Mistake { line: extra.number, message: "the statement above takes no indented lines" }
@@ -152,36 +158,48 @@ fn parse_person(edit line: Words) -> Statement {
   :person(Person { ..contact, zone }, program)
 }
 
-fn parse_mailing_list(edit head: Words, settings: [Line]) -> Statement {
-  handle = read_new_handle(edit head, "a mailing list")
-  var list = MailingList { contact: read_contact(edit head, handle) }
+fn parse_program<E>(
+  edit head: Words,
+  settings: [Line],
+  starting_habits: fn(Str, Str) -> Habits fails E,
+) -> Statement {
+  name = read_name(edit head, "a program")
+  like = if head.eat("like") { read_name(edit head, "a program") } else { default_program }
   head.expect_end()
 
-  var members = List<Member>()
-  for setting in settings {
-    var line = Words(setting)
-    if line.is_at_end() { continue }
+  var program = starting_habits(name, like)
+  words.each_setting(settings, (edit line) => program.set(edit line))
+  :program(name, program)
+}
 
-    if line.eat("members") {
-      for member in read_names(edit line, "a person") {
-        members.push(Member { handle: member, line: setting.number })
-      }
-    } else if line.eat("tag") {
-      list.tag = line.quoted("a tag")
-    } else if line.eat("footer") {
-      list.footer = line.quoted("a footer")
-    } else if line.eat("reply-to") {
-      list.reply_to = line.word_as("'sender' or 'list'", ReplyTo.from_name)
-    } else if line.eat("message-id") {
-      list.message_id = line.word_as("'keep' or 'replace'", IdPolicy.from_name)
-    } else {
-      fail line.expected("'members', 'tag', 'footer', 'reply-to' or 'message-id'")
-    }
+fn parse_mailing_list(edit head: Words, settings: [Line]) -> Statement {
+  handle = read_new_handle(edit head, "a mailing list")
+  contact = read_contact(edit head, handle)
+  head.expect_end()
 
-    line.expect_end()
-  }
-
+  var list = MailingList { contact }, members = List<Member>()
+  words.each_setting(settings, (edit line) => list.set(edit line, edit members))
   :mailing_list(list, members)
+}
+
+// Applies one of the indented lines below `mailing-list`. The members are kept apart from the list,
+// since a message carries its lists and mustn't show who's on them.
+fn MailingList.set(edit self, edit line: Words, edit members: List<Member>) {
+  if line.eat("members") {
+    for handle in read_names(edit line, "a person") {
+      members.push(Member { handle, line: line.line })
+    }
+  } else if line.eat("tag") {
+    @tag = line.quoted("a tag")
+  } else if line.eat("footer") {
+    @footer = line.quoted("a footer")
+  } else if line.eat("reply-to") {
+    @reply_to = line.word_as("'sender' or 'list'", ReplyTo.from_name)
+  } else if line.eat("message-id") {
+    @message_id = line.word_as("'keep' or 'replace'", ListIdPolicy.from_name)
+  } else {
+    fail line.expected("'members', 'tag', 'footer', 'reply-to' or 'message-id'")
+  }
 }
 
 fn in_angle_brackets(word: Str) -> Text? { try (try word.strip_prefix("<")).strip_suffix(">") }

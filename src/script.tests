@@ -1,4 +1,4 @@
-fn parsed(script: Str) -> Statement { parse(words.paragraphs(script)[0]) }
+fn parsed(script: Str) -> Statement { parse(words.paragraphs(script)[0], (_, _) => Habits {}) }
 
 fn mistake_in(script: Str) -> Text {
   _ = parsed(script) catch mistake { return "{mistake.line}: {mistake.message}" }

@@ -12,7 +12,7 @@ import ./post {
 }
 import ./reply_headers { ReplyHeaders }
 import ./script { Draft, MailingList, Member, Person, Source, Statement }
-import ./words { Line, Mistake }
+import ./words { Mistake }
 
 const built_in_programs: [u8] = embed "programs.mail"
 const default_start = Moment.from_seconds(1_704_704_400)  // 2024-01-08T09:00:00Z
@@ -91,7 +91,10 @@ pub fn play(source: [u8]) -> Story {
 
 fn Story.run(edit self, source: [u8]) {
   for paragraph in words.paragraphs(source) {
-    @apply(script.parse(paragraph)) catch Problem { message: reason } {
+    {
+      statement = script.parse(paragraph, (name, like) => @starting_habits(name, like))
+      @apply(statement)
+    } catch Problem { message: reason } {
       fail Mistake { line: paragraph.head.number, message: reason }
     }
   }
@@ -133,7 +136,7 @@ fn Story.apply(edit self, statement: Statement) {
       :mailing_list(list, members) => is_declaring(old self, self, list, members)
       :membership(person, list, is_joining) =>
         is_changing_membership(old self, self, person, list, is_joining)
-      :start(_) | :wait(_) | :program(_, _, _) | :person(_, _) =>
+      :start(_) | :wait(_) | :program(_, _) | :person(_, _) =>
         leaves_mail_alone(old self, self) and leaves_lists_alone(old self, self)
     }
   }
@@ -147,7 +150,7 @@ fn Story.apply(edit self, statement: Statement) {
       @clock = moment
     }
     :wait(duration) => @clock = @now() + duration
-    :program(name, like, settings) => @add_program(name, like, settings)
+    :program(name, program) => @programs[name] = program
     :person(person, program) => @add_person(person, program)
     :mailing_list(list, members) => @add_list(list, members)
     :membership(person, list, is_joining) => @set_member(person, list, is_joining)
@@ -156,14 +159,13 @@ fn Story.apply(edit self, statement: Statement) {
   }
 }
 
-fn Story.add_program(edit self, name: Str, like: Str, settings: [Line]) {
+// The habits that a new program has before its own settings.
+fn Story.starting_habits(self, name: Str, like: Str) -> Habits {
   if @programs.has(name) {
     fail Problem { message: "there's already a program called {name}" }
   }
 
-  var program = @find_program(like)
-  for setting in settings { program.set(setting) }
-  @programs[name] = program
+  @find_program(like)
 }
 
 fn Story.find_program(self, name: Str) -> Habits {

@@ -74,7 +74,7 @@ fn dedented(lines: [Line]) -> List<Line> {
 type Token = word(Text) | quoted(Text) | comma
 
 // The part of a line that hasn't been read yet.
-pub type Words { line: Int, tokens: Deque<Token> }
+pub type Words { pub readonly line: Int, tokens: Deque<Token> }
 
 pub fn Words.new(line: Line) -> Words {
   var words = Words { line: line.number, tokens: Deque() }, scanner = scan.new(line.text)
@@ -90,6 +90,16 @@ pub fn Words.new(line: Line) -> Words {
     }
 
     words.tokens.push_back(token)
+  }
+}
+
+// Has `read_setting` read each of the settings below a declaration, which must leave no word over.
+pub fn each_setting(lines: [Line], read_setting: fn(edit Words) fails Mistake) {
+  for line in lines {
+    if line.is_blank_or_comment() { continue }
+    var setting = Words(line)
+    read_setting(edit setting)
+    setting.expect_end()
   }
 }
 
@@ -139,6 +149,15 @@ pub fn Words.eat_as<T: Owned>(edit self, parse: fn(Str) -> T?) -> T? {
 
 pub fn Words.word_as<T: Owned>(edit self, wanted: Str, parse: fn(Str) -> T?) -> T {
   @eat_as(parse) else fail @expected(wanted)
+}
+
+// Takes the name of one of a variant's cases, which is how a case prints.
+pub fn Words.one_of<T: Plain + Shown>(edit self, choices: [T]) -> T {
+  for choice in choices {
+    if @eat("{choice}") { return choice }
+  }
+
+  fail @expected("one of {choices.map(choice => "{choice}").join(", ")}")
 }
 
 pub fn Words.eat(edit self, keyword: Str) -> Bool {
