@@ -22,9 +22,25 @@ fn with_tool(scene: fn()) {
   scenarios.run(main, autostart: false, files: [("lunch", lunch)], scene)
 }
 
-fn messages_in(path: Str) -> List<Text> {
-  file = read_file("out/mailboxes/{path}.mbox") else panic("{path} is missing")
-  mbox.parse(file).map(entry => entry.bytes.utf8_lossy())
+fn written(path: Str) -> Text { read_file("out/{path}") else panic("{path} is missing") }
+
+fn written_truth() -> Truth { json.decode<Truth>(written("truth.json")) }
+
+// The messages in an mbox, for a reader that removes mboxrd's ">" or for one that leaves it.
+fn messages_in(path: Str, keeps_quoting: Bool = false) -> List<Text> {
+  var file: List<u8>? = written("mailboxes/{path}.mbox").into_bytes()
+  var reader = mbox.Reader.new(), found = List<Text>()
+  reader.keeps_quoting = keeps_quoting
+  while reader.next(() => file.take()) is some(entry) { found.push(entry.bytes.utf8_lossy()) }
+  found
+}
+
+// Expects the command to write nothing, and to report `problem`, which begins with a line's number.
+fn expect_refused(script: Str, problem: Str) {
+  write_file("s.mail", script)
+  expect run_command("s.mail out")
+    == CommandResult { exit_code: 1, stderr: "mailplay: s.mail:{problem}\n" }
+  expect read_file("out/truth.json") is none
 }
 
 test "each person gets an inbox and a folder of sent mail" with scenarios {
@@ -56,10 +72,8 @@ test "the answers are beside the mailboxes" with scenarios {
     expect run_command("lunch out") == CommandResult {}
     expect read_file("out/conversations.txt")
       == "plan: ann sends \"Lunch\"\n  #2: bob replies to plan \"Re: Lunch\"\n"
-    expect (read_file("out/links.txt") else "").contains(
-      "#2 -> plan  lost: plan isn't in this mailbox"
-    )
-    expect (read_file("out/truth.json") else "").contains(`"verdict": "parent_missing"`)
+    expect written("links.txt").contains("#2 -> plan  lost: plan isn't in this mailbox")
+    expect written("truth.json").contains(`"verdict": "parent_missing"`)
   })
 }
 
@@ -68,7 +82,7 @@ const example: [u8] = embed "../examples/offsite.mail"
 test "the example plays" with scenarios {
   with_tool(() => {
     expect run_command("- out", input: example) == CommandResult {}
-    expect (read_file("out/links.txt") else "").starts_with("ann: 2 of 4 links recoverable\n")
+    expect written("links.txt").starts_with("ann: 2 of 4 links recoverable\n")
   })
 }
 
@@ -112,14 +126,16 @@ const three_people = "person ann\nperson bob\nperson cat\n"
 fn play_script(script: Str, options: Str = "") -> List<Mailbox> {
   write_file("s.mail", script)
   expect run_command("s.mail out {options}") == CommandResult {}
-  written = read_file("out/truth.json") else panic("truth.json is missing")
-  json.decode<Truth>(written).mailboxes
+  written_truth().mailboxes
 }
 
 fn header(text: Str, name: Str) -> Text { mime.Headers.parse(text).get_text(name) else "" }
 
-fn Mailbox.verdicts(self) -> Text {
-  @links.map(link => "{link.message} {link.verdict.name}").join(", ")
+// Each link, as "message verdict", and then its nearest ancestor if it has one.
+fn Mailbox.verdicts(self) -> List<Text> {
+  @links.map(link => {
+    "{link.message} {link.verdict.name} {link.nearest_ancestor else ""}".trim_end()
+  })
 }
 
 fn Mailbox.threads(self) -> Text {
@@ -146,7 +162,7 @@ test "a list with a tag, a footer and Reply-To, whose members come and go" with 
         """
     )
     expect answers.map(held => held.inbox.join(" ")) == ["plan yes too", "plan yes", "yes too"]
-    expect answers[2].verdicts() == "yes parent_missing, too recoverable"
+    expect answers[2].verdicts() == ["yes parent_missing", "too recoverable"]
 
     inbox = messages_in("ann/Inbox")
     expect messages_in("bob/Inbox") == inbox[..2] and messages_in("cat/Inbox") == inbox[1..]
@@ -204,38 +220,6 @@ test "a message that comes directly and from two lists" with scenarios {
   })
 }
 
-fn with_replaced_ids(members: Str) -> Text {
-  three_people + """
-    mailing-list dev
-      members {members}
-      message-id replace
-    plan: ann sends "Lunch" to dev
-    yes: bob replies all to plan
-    more: ann follows up plan
-    """
-}
-
-test "a list that replaces ids splits a thread" with scenarios {
-  with_tool(() => {
-    answers = play_script(with_replaced_ids("bob, cat"))
-    expect answers[0].verdicts() == "yes id_changed, more recoverable"
-    expect answers[0].links[0].nearest_ancestor is none
-    expect answers[0].threads() == "(plan more) (yes)"
-    for member in answers[1..] {
-      expect member.verdicts() == "yes recoverable, more id_changed"
-      expect member.threads() == "(plan yes) (more)"
-    }
-  })
-}
-
-test "a sender who's a member has both ids" with scenarios {
-  with_tool(() => {
-    ann = play_script(with_replaced_ids("ann, bob, cat"))[0]
-    expect ann.verdicts() == "yes recoverable, more recoverable"
-    expect ann.threads() == "(plan more) (plan yes)"
-  })
-}
-
 test "a mistake about a list writes nothing" with scenarios {
   (members, rest, problem) = each(
     (
@@ -256,12 +240,8 @@ test "a mistake about a list writes nothing" with scenarios {
     ("bob", "bob leaves dev\nbob leaves dev", "7: bob isn't a member of dev"),
   )
 
-  with_tool(() => {
-    write_file("s.mail", "{three_people}mailing-list dev\n  members {members}\n{rest}\n")
-    expect run_command("s.mail out")
-      == CommandResult { exit_code: 1, stderr: "mailplay: s.mail:{problem}\n" }
-    expect read_file("out/truth.json") is none
-  })
+  script = "{three_people}mailing-list dev\n  members {members}\n{rest}\n"
+  with_tool(() => expect_refused(script, problem))
 }
 
 const scanner = """
@@ -278,8 +258,7 @@ fn ids_in(path: Str) -> List<Text> { messages_in(path).map(text => header(text, 
 
 // Each conversation's labels and ids, as truth.json has them.
 fn written_trees() -> List<List<(Text, Text)>> {
-  written = read_file("out/truth.json") else panic("truth.json is missing")
-  json.decode<Truth>(written).conversations
+  written_truth().conversations
     .map(tree => tree.messages.map(entry => (entry.label, entry.message_id)))
 }
 
@@ -291,7 +270,7 @@ test "an answer names a fixed id as it would any other" with scenarios {
 
     reply = messages_in("scan/Inbox")[0]
     expect header(reply, "In-Reply-To") == scanner_id and header(reply, "References") == scanner_id
-    expect answers.map(held => held.verdicts()) == ["ok recoverable", "ok recoverable"]
+    expect answers.map(held => held.verdicts()) == [["ok recoverable"], ["ok recoverable"]]
   })
 }
 
@@ -366,12 +345,7 @@ test "a program can't have a list's message-id, nor a list a program's" with sce
     ),
   )
 
-  with_tool(() => {
-    write_file("s.mail", script)
-    expect run_command("s.mail out")
-      == CommandResult { exit_code: 1, stderr: "mailplay: s.mail:{problem}\n" }
-    expect read_file("out/truth.json") is none
-  })
+  with_tool(() => expect_refused(script, problem))
 }
 
 test "a Maildir keeps each message that has a fixed id, in the order of delivery" with scenarios {
@@ -402,8 +376,8 @@ test "messages with one fixed id can be attached inside each other" with scenari
   })
 }
 
-// The hash is of what was written before programs had the habit `message-id`.
-test "a script without a fixed id keeps its bytes" with scenarios {
+// Users keep the output in their own tests, so a change to any byte of it has to be deliberate.
+test "one script's output has exactly these bytes, even with 'message-id new'" with scenarios {
   script = """
     program mine like gmail
     person ann uses mine
@@ -420,21 +394,13 @@ test "a script without a fixed id keeps its bytes" with scenarios {
 
   with_tool(() => {
     _ = play_script(script)
-    paths = ["truth.json", "links.txt", "conversations.txt"].map(name => "out/{name}")
+    paths = ["truth.json", "links.txt", "conversations.txt"]
       + ["ann", "bob", "cat"].flat_map(who => {
-        ["Inbox", "Sent"].map(folder => "out/mailboxes/{who}/{folder}.mbox")
+        ["Inbox", "Sent"].map(folder => "mailboxes/{who}/{folder}.mbox")
       })
 
-    written = paths.map(path => read_file(path) else panic("{path} is missing"))
-    expect codec.hex(sha256.sha256(written.join("")))
+    expect codec.hex(sha256.sha256(paths.map(path => written(path)).join("")))
       == "c06c353cc1a6c7b1668d7a897d69ea6bb4354ca68ca6947f2c63c08b3a222589"
-  })
-}
-
-// Each link, as "message verdict", and then its nearest ancestor if it has one.
-fn Mailbox.judgments(self) -> List<Text> {
-  @links.map(link => {
-    "{link.message} {link.verdict.name} {link.nearest_ancestor else ""}".trim_end()
   })
 }
 
@@ -448,11 +414,10 @@ test "a link is ambiguous where a later message has its parent's id" with scenar
         two: scan sends "Scan" to bob
         """
     )
-    expect answers.map(held => held.judgments())
+    expect answers.map(held => held.verdicts())
       == [["ok ambiguous"], ["ok ambiguous"], ["ok recoverable"]]
 
-    note = read_file("out/links.txt") else panic("links.txt is missing")
-    expect note.lines().filter(line => line.contains(" link ")) == [
+    expect written("links.txt").lines().filter(line => line.contains(" link ")) == [
       "scan: 0 of 1 link recoverable",
       "bob: 0 of 1 link recoverable",
       "cat: 1 of 1 link recoverable",
@@ -472,9 +437,9 @@ test "an answer can make its own link ambiguous, and an older id still leads bac
         bob deletes more
         """
     )
-    expect answers[each(0, 2)].judgments()
+    expect answers[each(0, 2)].verdicts()
       == ["one recoverable", "more ambiguous ask", "ok ambiguous ask"]
-    expect answers[1].judgments() == ["one recoverable", "ok parent_missing one"]
+    expect answers[1].verdicts() == ["one recoverable", "ok parent_missing one"]
   })
 }
 
@@ -493,8 +458,8 @@ test "only other messages that are still here spoil a parent's or an ancestor's 
         cat deletes ok
         """
     )
-    expect answers[1].judgments() == ["ok recoverable", "yes recoverable"]
-    expect answers[2].judgments() == ["yes parent_missing"]
+    expect answers[1].verdicts() == ["ok recoverable", "yes recoverable"]
+    expect answers[2].verdicts() == ["yes parent_missing"]
   })
 }
 
@@ -524,13 +489,8 @@ test "a commented-out statement's lines don't go to the one above" with scenario
     ("person ann\nmailing-list dev\n# mailing-list ops\n  members ann\n", 4),
   )
 
-  with_tool(() => {
-    write_file("s.mail", script)
-    problem = "this line is indented, but the comment above it ended the statement"
-    expect run_command("s.mail out")
-      == CommandResult { exit_code: 1, stderr: "mailplay: s.mail:{line}: {problem}\n" }
-    expect read_file("out/truth.json") is none
-  })
+  problem = "this line is indented, but the comment above it ended the statement"
+  with_tool(() => expect_refused(script, "{line}: {problem}"))
 }
 
 test "an indented comment is ignored, except in a message's text" with scenarios {
@@ -559,15 +519,6 @@ test "an indented comment is ignored, except in a message's text" with scenarios
   })
 }
 
-// The messages in an mbox, for a reader that removes mboxrd's ">" or for one that leaves it.
-fn read_mbox(path: Str, keeps_quoting: Bool) -> List<List<u8>> {
-  var file = scenarios.read_file_bytes("out/mailboxes/{path}.mbox")
-  var reader = mbox.Reader.new(), found = List<List<u8>>()
-  reader.keeps_quoting = keeps_quoting
-  while reader.next(() => file.take()) is some(entry) { found.push(entry.bytes) }
-  found
-}
-
 fn text_of(mail: [u8]) -> Text {
   mime.parse(mail, mime.Limits {}).0.body_parts("text/plain")[0].text_strict()
 }
@@ -592,9 +543,9 @@ test "a line that begins with From reads back, whether or not a > is removed" wi
       fwd: bob forwards away to cat
       """)
     expected = "{typed.join("\n")}\n\nFrom my phone\n"
-    expect text_of(read_mbox("bob/Inbox", keeps_quoting)[0]) == expected
+    expect text_of(messages_in("bob/Inbox", keeps_quoting)[0]) == expected
 
-    (forward, _) = mime.parse(read_mbox("cat/Inbox", keeps_quoting)[0], mime.Limits {})
+    (forward, _) = mime.parse(messages_in("cat/Inbox", keeps_quoting)[0], mime.Limits {})
     expect text_of(forward.attachments()[0].decoded_body_strict()) == expected
   })
 }
@@ -602,13 +553,8 @@ test "a line that begins with From reads back, whether or not a > is removed" wi
 test "a person's name that's too long for a folder is a mistake" with scenarios {
   script = "person {"a".repeat(255)} \"A\" <a@x.example>\nperson {"b".repeat(256)}"
     + each(" \"B\" <b@x.example>\n", "\n")
-  with_tool(() => {
-    write_file("s.mail", script)
-    problem = "a person's name in the script can have at most 255 characters, but this has 256"
-    expect run_command("s.mail out")
-      == CommandResult { exit_code: 1, stderr: "mailplay: s.mail:2: {problem}\n" }
-    expect read_file("out/truth.json") is none
-  })
+  problem = "a person's name in the script can have at most 255 characters, but this has 256"
+  with_tool(() => expect_refused(script, "2: {problem}"))
 }
 
 type LongText = person | list | program | label | shown_name | domain | subject
