@@ -1,4 +1,5 @@
-// These tests run the real main on a simulated machine.
+// These tests run the real main on a simulated machine. The scripts and helpers that they share
+// come first, and then the tests by topic.
 import codec
 import json
 import sha256
@@ -6,6 +7,10 @@ import extra/mbox
 import extra/mime
 import server/scenarios { CommandResult, check_all_or_nothing, read_file, run_command, write_file }
 import ./truth { Mailbox, Truth }
+
+// ---- Scripts ----
+
+const example: [u8] = embed "../examples/offsite.mail"
 
 const lunch = """
   person ann
@@ -18,13 +23,42 @@ const lunch = """
   bob deletes plan
   """
 
+const three_people = "person ann\nperson bob\nperson cat\n"
+
+const scanner = """
+  program scanner
+    message-id fixed
+  person scan <copier@office.example> uses scanner
+  person bob
+
+  """
+
+const scanner_id = "<scan.fixed@office.example>"
+
+// ---- Running the command ----
+
 fn with_tool(scene: fn()) {
   scenarios.run(main, autostart: false, files: [("lunch", lunch)], scene)
 }
 
-fn written(path: Str) -> Text { read_file("out/{path}") else panic("{path} is missing") }
+// Plays a script into out/, and returns each mailbox's answers.
+fn play_script(script: Str, options: Str = "") -> List<Mailbox> {
+  write_file("s.mail", script)
+  expect run_command("s.mail out {options}") == CommandResult {}
+  written_truth().mailboxes
+}
 
-fn written_truth() -> Truth { json.decode<Truth>(written("truth.json")) }
+// Expects the command to write nothing, and to report `problem`, which begins with a line's number.
+fn expect_refused(script: Str, problem: Str) {
+  write_file("s.mail", script)
+  expect run_command("s.mail out")
+    == CommandResult { exit_code: 1, stderr: "mailplay: s.mail:{problem}\n" }
+  expect read_file("out/truth.json") is none
+}
+
+// ---- Reading what it wrote ----
+
+fn written(path: Str) -> Text { read_file("out/{path}") else panic("{path} is missing") }
 
 // The messages in an mbox, for a reader that removes mboxrd's ">" or for one that leaves it.
 fn messages_in(path: Str, keeps_quoting: Bool = false) -> List<Text> {
@@ -35,13 +69,44 @@ fn messages_in(path: Str, keeps_quoting: Bool = false) -> List<Text> {
   found
 }
 
-// Expects the command to write nothing, and to report `problem`, which begins with a line's number.
-fn expect_refused(script: Str, problem: Str) {
-  write_file("s.mail", script)
-  expect run_command("s.mail out")
-    == CommandResult { exit_code: 1, stderr: "mailplay: s.mail:{problem}\n" }
-  expect read_file("out/truth.json") is none
+// The files in the inbox of a person's Maildir, in the order of their names.
+fn maildir_of(person: Str) -> List<Text> {
+  var paths = List<Text>()
+  scenarios.main_host().edit_disk(disk => {
+    paths = disk.files.keys().filter(path => path.contains("out/mailboxes/{person}/cur/"))
+  })
+
+  paths.sorted().map(path => read_file(path) else panic("{path} was listed"))
 }
+
+fn header(text: Str, name: Str) -> Text { mime.Headers.parse(text).get_text(name) else "" }
+
+fn text_of(mail: [u8]) -> Text {
+  mime.parse(mail, mime.Limits {}).0.body_parts("text/plain")[0].text_strict()
+}
+
+fn ids_in(path: Str) -> List<Text> { messages_in(path).map(text => header(text, "Message-ID")) }
+
+fn written_truth() -> Truth { json.decode<Truth>(written("truth.json")) }
+
+// Each conversation's labels and ids, as truth.json has them.
+fn written_trees() -> List<List<(Text, Text)>> {
+  written_truth().conversations
+    .map(tree => tree.messages.map(entry => (entry.label, entry.message_id)))
+}
+
+// Each link, as "message verdict", and then its nearest ancestor if it has one.
+fn Mailbox.verdicts(self) -> List<Text> {
+  @links.map(link => {
+    "{link.message} {link.verdict.name} {link.nearest_ancestor else ""}".trim_end()
+  })
+}
+
+fn Mailbox.threads(self) -> Text {
+  @header_threads.map(thread => "({thread.join(" ")})").join(" ")
+}
+
+// ---- The output folder ----
 
 test "each person gets an inbox and a folder of sent mail" with scenarios {
   with_tool(() => {
@@ -77,8 +142,6 @@ test "the answers are beside the mailboxes" with scenarios {
   })
 }
 
-const example: [u8] = embed "../examples/offsite.mail"
-
 test "the example plays" with scenarios {
   with_tool(() => {
     expect run_command("- out", input: example) == CommandResult {}
@@ -86,21 +149,31 @@ test "the example plays" with scenarios {
   })
 }
 
-test "a damaged script is played or refused" (position: u16, new_byte: u8?) {
-  var damaged = copy example
-  index = Int(position) % damaged.size
-  if new_byte is some(byte) { damaged[index] = byte } else { damaged.truncate(index) }
-  _ = story.play(damaged) catch mistake {
-    expect 1 <= mistake.line <= damaged.split('\n').count()
-    return
-  }
-}
+// Users keep the output in their own tests, so a change to any byte of it has to be deliberate.
+test "one script's output has exactly these bytes, even with 'message-id new'" with scenarios {
+  script = """
+    program mine like gmail
+    person ann uses mine
+    person bob uses mutt
+    person cat uses outlook
+    mailing-list dev
+      members bob, cat
+      message-id replace
+    plan: ann sends "Lunch" to dev bcc cat
+    yes: bob replies all to plan
+    fwd: bob forwards yes to ann
+    ann replies to fwd cc cat
+    """.replace("gmail\n", each("gmail\n", "gmail\n  message-id new\n"))
 
-test "a script with a mistake writes nothing" with scenarios {
   with_tool(() => {
-    expect run_command("- out", input: lunch + "\nbob replies to plan")
-      == CommandResult { exit_code: 1, stderr: "mailplay: -:9: bob has already deleted plan\n" }
-    expect read_file("out/mailboxes/ann/Sent.mbox") is none
+    _ = play_script(script)
+    paths = ["truth.json", "links.txt", "conversations.txt"]
+      + ["ann", "bob", "cat"].flat_map(who => {
+        ["Inbox", "Sent"].map(folder => "mailboxes/{who}/{folder}.mbox")
+      })
+
+    expect codec.hex(sha256.sha256(paths.map(path => written(path)).join("")))
+      == "c06c353cc1a6c7b1668d7a897d69ea6bb4354ca68ca6947f2c63c08b3a222589"
   })
 }
 
@@ -120,27 +193,188 @@ test "whatever fails, the folder is whole or absent" with scenarios {
   with_tool(() => check_all_or_nothing("lunch out"))
 }
 
-const three_people = "person ann\nperson bob\nperson cat\n"
+// ---- Mistakes in a script ----
 
-// Plays a script into out/, and returns each mailbox's answers.
-fn play_script(script: Str, options: Str = "") -> List<Mailbox> {
-  write_file("s.mail", script)
-  expect run_command("s.mail out {options}") == CommandResult {}
-  written_truth().mailboxes
-}
-
-fn header(text: Str, name: Str) -> Text { mime.Headers.parse(text).get_text(name) else "" }
-
-// Each link, as "message verdict", and then its nearest ancestor if it has one.
-fn Mailbox.verdicts(self) -> List<Text> {
-  @links.map(link => {
-    "{link.message} {link.verdict.name} {link.nearest_ancestor else ""}".trim_end()
+test "a script with a mistake writes nothing" with scenarios {
+  with_tool(() => {
+    expect run_command("- out", input: lunch + "\nbob replies to plan")
+      == CommandResult { exit_code: 1, stderr: "mailplay: -:9: bob has already deleted plan\n" }
+    expect read_file("out/mailboxes/ann/Sent.mbox") is none
   })
 }
 
-fn Mailbox.threads(self) -> Text {
-  @header_threads.map(thread => "({thread.join(" ")})").join(" ")
+test "a damaged script is played or refused" (position: u16, new_byte: u8?) {
+  var damaged = copy example
+  index = Int(position) % damaged.size
+  if new_byte is some(byte) { damaged[index] = byte } else { damaged.truncate(index) }
+  _ = story.play(damaged) catch mistake {
+    expect 1 <= mistake.line <= damaged.split('\n').count()
+    return
+  }
 }
+
+test "a commented-out statement's lines don't go to the one above" with scenarios {
+  (script, line) = each(
+    (
+      three_people + """
+        ann sends "Lunch" to bob
+          Friday?
+        # ann sends "Pay" to cat
+          Your raise is approved.
+        """,
+      7,
+    ),
+    (
+      """
+        program kiosk
+          quote nothing
+        # program scanner
+
+          # not for now
+          message-id fixed
+        person ann uses kiosk
+        """,
+      6,
+    ),
+    ("person ann\nmailing-list dev\n# mailing-list ops\n  members ann\n", 4),
+  )
+
+  problem = "this line is indented, but the comment above it ended the statement"
+  with_tool(() => expect_refused(script, "{line}: {problem}"))
+}
+
+test "a mistake about a list writes nothing" with scenarios {
+  (members, rest, problem) = each(
+    (
+      "bob",
+      "plan: ann sends \"Lunch\" to dev\ncat joins dev\ncat replies to plan",
+      "8: cat didn't receive plan, so can't reply to it",
+    ),
+    (
+      "cat",
+      "ann sends \"Lunch\" to bob bcc dev",
+      "6: dev is a mailing list, but this needs a person",
+    ),
+    (
+      "bob, cat",
+      "bob leaves dev\nplan: ann sends \"Lunch\" to dev cc bob\nbob joins dev\nbob replies to plan via dev",
+      "9: bob has no copy of plan from that list",
+    ),
+    ("bob", "bob leaves dev\nbob leaves dev", "7: bob isn't a member of dev"),
+  )
+
+  script = "{three_people}mailing-list dev\n  members {members}\n{rest}\n"
+  with_tool(() => expect_refused(script, problem))
+}
+
+test "a program can't have a list's message-id, nor a list a program's" with scenarios {
+  (script, problem) = each(
+    (
+      "program scanner\n  quote nothing\n  message-id replace\nperson ann uses scanner\n",
+      "3: expected one of new, fixed, but found 'replace'",
+    ),
+    (
+      "person ann\nmailing-list dev\n  members ann\n  message-id fixed\n",
+      "4: expected 'keep' or 'replace', but found 'fixed'",
+    ),
+  )
+
+  with_tool(() => expect_refused(script, problem))
+}
+
+test "a person's name that's too long for a folder is a mistake" with scenarios {
+  script = "person {"a".repeat(255)} \"A\" <a@x.example>\nperson {"b".repeat(256)}"
+    + each(" \"B\" <b@x.example>\n", "\n")
+  problem = "a person's name in the script can have at most 255 characters, but this has 256"
+  with_tool(() => expect_refused(script, "2: {problem}"))
+}
+
+type LongText = person | list | program | label | shown_name | domain | subject
+
+test "no length of anything in a script looks like a broken disk" with scenarios {
+  (long, size, format) = (each(LongText.all), each(255, 256, 5000), each(Format.all))
+  [person, list, program, label, shown_name, domain, subject] = LongText.all.map(
+    kind => if kind == long { kind.name.pad_end(size, 'x') } else { "{kind.name}x" }
+  ) else panic("there are seven")
+
+  with_tool(() => {
+    write_file(
+      "s.mail",
+      """
+        program {program}
+          message-id fixed
+        person {person} "{shown_name}" <a@{domain}.example> uses {program}
+        mailing-list {list} <dev@x.example>
+          members {person}
+          message-id replace
+        {label}: {person} sends "{subject}" to {person}, {list}
+        """,
+    )
+    ended = run_command("s.mail out --format {format.name}")
+    if long is :domain or (long is :person and size > 255) {
+      expect ended.exit_code == 1 and ended.stderr.starts_with("mailplay: s.mail:3: ")
+    } else {
+      expect ended == CommandResult {}
+    }
+  })
+}
+
+// ---- Subjects and text ----
+
+test "an indented comment is ignored, except in a message's text" with scenarios {
+  with_tool(() => {
+    _ = play_script("""
+        # the cast
+      person ann
+        # the boss
+      person bob
+      mailing-list dev
+      bob joins dev
+        # at last
+      m: ann sends "Lunch" to dev
+        Friday?
+        # 12 is free
+      # ann sends "Pay" to bob
+
+        # Your raise is approved.
+      wait 2h
+        # later
+      ann deletes m
+        # by accident
+      """)
+    expect messages_in("bob/Inbox").map(text => copy text.cut_text("\n\n").1)
+      == ["Friday?\n# 12 is free\n"]
+  })
+}
+
+test "a line that begins with From reads back, whether or not a > is removed" with scenarios {
+  keeps_quoting = each(true, false)
+  typed = [
+    "From Monday on, I am away.",
+    ">From what I hear, so is Cat.",
+    "ééé {"a".repeat(55)} From here it goes on.",
+  ]
+
+  with_tool(() => {
+    _ = play_script("""
+      program phone
+        signature "From my phone"
+      person ann uses phone
+      person bob uses mutt
+      person cat
+      away: ann sends "Away" to bob
+        {typed.join("\n  ")}
+      fwd: bob forwards away to cat
+      """)
+    expected = "{typed.join("\n")}\n\nFrom my phone\n"
+    expect text_of(messages_in("bob/Inbox", keeps_quoting)[0]) == expected
+
+    (forward, _) = mime.parse(messages_in("cat/Inbox", keeps_quoting)[0], mime.Limits {})
+    expect text_of(forward.attachments()[0].decoded_body_strict()) == expected
+  })
+}
+
+// ---- Mailing lists ----
 
 test "a list with a tag, a footer and Reply-To, whose members come and go" with scenarios {
   with_tool(() => {
@@ -177,16 +411,6 @@ test "a list with a tag, a footer and Reply-To, whose members come and go" with 
   })
 }
 
-// The files in the inbox of a person's Maildir, in the order of their names.
-fn maildir_of(person: Str) -> List<Text> {
-  var paths = List<Text>()
-  scenarios.main_host().edit_disk(disk => {
-    paths = disk.files.keys().filter(path => path.contains("out/mailboxes/{person}/cur/"))
-  })
-
-  paths.sorted().map(path => read_file(path) else panic("{path} was listed"))
-}
-
 test "a message that comes directly and from two lists" with scenarios {
   with_tool(() => {
     script = three_people.replace("bob", "bob uses mutt") + """
@@ -220,47 +444,7 @@ test "a message that comes directly and from two lists" with scenarios {
   })
 }
 
-test "a mistake about a list writes nothing" with scenarios {
-  (members, rest, problem) = each(
-    (
-      "bob",
-      "plan: ann sends \"Lunch\" to dev\ncat joins dev\ncat replies to plan",
-      "8: cat didn't receive plan, so can't reply to it",
-    ),
-    (
-      "cat",
-      "ann sends \"Lunch\" to bob bcc dev",
-      "6: dev is a mailing list, but this needs a person",
-    ),
-    (
-      "bob, cat",
-      "bob leaves dev\nplan: ann sends \"Lunch\" to dev cc bob\nbob joins dev\nbob replies to plan via dev",
-      "9: bob has no copy of plan from that list",
-    ),
-    ("bob", "bob leaves dev\nbob leaves dev", "7: bob isn't a member of dev"),
-  )
-
-  script = "{three_people}mailing-list dev\n  members {members}\n{rest}\n"
-  with_tool(() => expect_refused(script, problem))
-}
-
-const scanner = """
-  program scanner
-    message-id fixed
-  person scan <copier@office.example> uses scanner
-  person bob
-
-  """
-
-const scanner_id = "<scan.fixed@office.example>"
-
-fn ids_in(path: Str) -> List<Text> { messages_in(path).map(text => header(text, "Message-ID")) }
-
-// Each conversation's labels and ids, as truth.json has them.
-fn written_trees() -> List<List<(Text, Text)>> {
-  written_truth().conversations
-    .map(tree => tree.messages.map(entry => (entry.label, entry.message_id)))
-}
+// ---- Fixed ids ----
 
 test "an answer names a fixed id as it would any other" with scenarios {
   with_tool(() => {
@@ -282,30 +466,6 @@ test "two conversations that share an id are one thread" with scenarios {
     expect answers[1].inbox == ["one", "two"] and ids_in("bob/Inbox") == [scanner_id, scanner_id]
     expect written_trees() == [[("one", scanner_id)], [("two", scanner_id)]]
     expect answers[1].threads() == "(one two)"
-  })
-}
-
-test "one list keeps a fixed id, and another gives each message its own" with scenarios {
-  with_tool(() => {
-    answers = play_script(
-      scanner + """
-        person cat
-        mailing-list dev
-          members bob
-        mailing-list ops
-          members cat
-          message-id replace
-        one: scan sends "Scan" to dev, ops
-        two: scan sends "Scan" to dev, ops
-        """
-    )
-    expect ids_in("bob/Inbox") == [scanner_id, scanner_id] and answers[1].threads() == "(one two)"
-
-    replaced = ids_in("cat/Inbox")
-    expect replaced.size == 2 and replaced[0] != replaced[1] and not replaced.has(scanner_id)
-    expect answers[2].threads() == "(one) (two)"
-    expect answers[1..].map(held => held.inbox_copies.map(one => one.message_id))
-      == [[scanner_id, scanner_id], replaced]
   })
 }
 
@@ -333,19 +493,28 @@ test "'like' passes a fixed id on, and each person has their own" with scenarios
   })
 }
 
-test "a program can't have a list's message-id, nor a list a program's" with scenarios {
-  (script, problem) = each(
-    (
-      "program scanner\n  quote nothing\n  message-id replace\nperson ann uses scanner\n",
-      "3: expected one of new, fixed, but found 'replace'",
-    ),
-    (
-      "person ann\nmailing-list dev\n  members ann\n  message-id fixed\n",
-      "4: expected 'keep' or 'replace', but found 'fixed'",
-    ),
-  )
+test "one list keeps a fixed id, and another gives each message its own" with scenarios {
+  with_tool(() => {
+    answers = play_script(
+      scanner + """
+        person cat
+        mailing-list dev
+          members bob
+        mailing-list ops
+          members cat
+          message-id replace
+        one: scan sends "Scan" to dev, ops
+        two: scan sends "Scan" to dev, ops
+        """
+    )
+    expect ids_in("bob/Inbox") == [scanner_id, scanner_id] and answers[1].threads() == "(one two)"
 
-  with_tool(() => expect_refused(script, problem))
+    replaced = ids_in("cat/Inbox")
+    expect replaced.size == 2 and replaced[0] != replaced[1] and not replaced.has(scanner_id)
+    expect answers[2].threads() == "(one) (two)"
+    expect answers[1..].map(held => held.inbox_copies.map(one => one.message_id))
+      == [[scanner_id, scanner_id], replaced]
+  })
 }
 
 test "a Maildir keeps each message that has a fixed id, in the order of delivery" with scenarios {
@@ -376,33 +545,7 @@ test "messages with one fixed id can be attached inside each other" with scenari
   })
 }
 
-// Users keep the output in their own tests, so a change to any byte of it has to be deliberate.
-test "one script's output has exactly these bytes, even with 'message-id new'" with scenarios {
-  script = """
-    program mine like gmail
-    person ann uses mine
-    person bob uses mutt
-    person cat uses outlook
-    mailing-list dev
-      members bob, cat
-      message-id replace
-    plan: ann sends "Lunch" to dev bcc cat
-    yes: bob replies all to plan
-    fwd: bob forwards yes to ann
-    ann replies to fwd cc cat
-    """.replace("gmail\n", each("gmail\n", "gmail\n  message-id new\n"))
-
-  with_tool(() => {
-    _ = play_script(script)
-    paths = ["truth.json", "links.txt", "conversations.txt"]
-      + ["ann", "bob", "cat"].flat_map(who => {
-        ["Inbox", "Sent"].map(folder => "mailboxes/{who}/{folder}.mbox")
-      })
-
-    expect codec.hex(sha256.sha256(paths.map(path => written(path)).join("")))
-      == "c06c353cc1a6c7b1668d7a897d69ea6bb4354ca68ca6947f2c63c08b3a222589"
-  })
-}
+// ---- Links whose ids are shared ----
 
 test "a link is ambiguous where a later message has its parent's id" with scenarios {
   with_tool(() => {
@@ -460,129 +603,5 @@ test "only other messages that are still here spoil a parent's or an ancestor's 
     )
     expect answers[1].verdicts() == ["ok recoverable", "yes recoverable"]
     expect answers[2].verdicts() == ["yes parent_missing"]
-  })
-}
-
-test "a commented-out statement's lines don't go to the one above" with scenarios {
-  (script, line) = each(
-    (
-      three_people + """
-        ann sends "Lunch" to bob
-          Friday?
-        # ann sends "Pay" to cat
-          Your raise is approved.
-        """,
-      7,
-    ),
-    (
-      """
-        program kiosk
-          quote nothing
-        # program scanner
-
-          # not for now
-          message-id fixed
-        person ann uses kiosk
-        """,
-      6,
-    ),
-    ("person ann\nmailing-list dev\n# mailing-list ops\n  members ann\n", 4),
-  )
-
-  problem = "this line is indented, but the comment above it ended the statement"
-  with_tool(() => expect_refused(script, "{line}: {problem}"))
-}
-
-test "an indented comment is ignored, except in a message's text" with scenarios {
-  with_tool(() => {
-    _ = play_script("""
-        # the cast
-      person ann
-        # the boss
-      person bob
-      mailing-list dev
-      bob joins dev
-        # at last
-      m: ann sends "Lunch" to dev
-        Friday?
-        # 12 is free
-      # ann sends "Pay" to bob
-
-        # Your raise is approved.
-      wait 2h
-        # later
-      ann deletes m
-        # by accident
-      """)
-    expect messages_in("bob/Inbox").map(text => copy text.cut_text("\n\n").1)
-      == ["Friday?\n# 12 is free\n"]
-  })
-}
-
-fn text_of(mail: [u8]) -> Text {
-  mime.parse(mail, mime.Limits {}).0.body_parts("text/plain")[0].text_strict()
-}
-
-test "a line that begins with From reads back, whether or not a > is removed" with scenarios {
-  keeps_quoting = each(true, false)
-  typed = [
-    "From Monday on, I am away.",
-    ">From what I hear, so is Cat.",
-    "ééé {"a".repeat(55)} From here it goes on.",
-  ]
-
-  with_tool(() => {
-    _ = play_script("""
-      program phone
-        signature "From my phone"
-      person ann uses phone
-      person bob uses mutt
-      person cat
-      away: ann sends "Away" to bob
-        {typed.join("\n  ")}
-      fwd: bob forwards away to cat
-      """)
-    expected = "{typed.join("\n")}\n\nFrom my phone\n"
-    expect text_of(messages_in("bob/Inbox", keeps_quoting)[0]) == expected
-
-    (forward, _) = mime.parse(messages_in("cat/Inbox", keeps_quoting)[0], mime.Limits {})
-    expect text_of(forward.attachments()[0].decoded_body_strict()) == expected
-  })
-}
-
-test "a person's name that's too long for a folder is a mistake" with scenarios {
-  script = "person {"a".repeat(255)} \"A\" <a@x.example>\nperson {"b".repeat(256)}"
-    + each(" \"B\" <b@x.example>\n", "\n")
-  problem = "a person's name in the script can have at most 255 characters, but this has 256"
-  with_tool(() => expect_refused(script, "2: {problem}"))
-}
-
-type LongText = person | list | program | label | shown_name | domain | subject
-
-test "no length of anything in a script looks like a broken disk" with scenarios {
-  (long, size, format) = (each(LongText.all), each(255, 256, 5000), each(Format.all))
-  [person, list, program, label, shown_name, domain, subject] = LongText.all.map(
-    kind => if kind == long { kind.name.pad_end(size, 'x') } else { "{kind.name}x" }
-  ) else panic("there are seven")
-
-  with_tool(() => {
-    write_file(
-      "s.mail",
-      """
-        program {program}
-          message-id fixed
-        person {person} "{shown_name}" <a@{domain}.example> uses {program}
-        mailing-list {list} <dev@x.example>
-          members {person}
-          message-id replace
-        {label}: {person} sends "{subject}" to {person}, {list}
-        """,
-    )
-    ended = run_command("s.mail out --format {format.name}")
-    if long is :domain or (long is :person and size > 255) {
-      expect ended.exit_code == 1 and ended.stderr.starts_with("mailplay: s.mail:3: ")
-    } else {
-      expect ended == CommandResult {}
-    }
   })
 }
