@@ -25,6 +25,19 @@ const lunch = """
 
 const three_people = "person ann\nperson bob\nperson cat\n"
 
+const three_programs = """
+  start 2024-03-04T09:00:00Z
+  person ann uses the-bat
+  person bob uses outlook-german zone +01:00
+  person cat uses old-phone
+  a: ann sends "Lunch on Friday at noon" to bob, cat
+  wait 2h
+  b: bob replies all to a
+  c: ann replies all to b
+  d: cat replies to c
+
+  """
+
 const scanner = """
   program scanner
     message-id fixed
@@ -53,7 +66,7 @@ fn expect_refused(script: Str, problem: Str) {
   write_file("s.mail", script)
   expect run_command("s.mail out")
     == CommandResult { exit_code: 1, stderr: "mailplay: s.mail:{problem}\n" }
-  expect read_file("out/truth.json") is none
+  expect files_under("out/").is_empty()
 }
 
 // ---- Reading what it wrote ----
@@ -69,15 +82,17 @@ fn messages_in(path: Str, keeps_quoting: Bool = false) -> List<Text> {
   found
 }
 
-// The files in the inbox of a person's Maildir, in the order of their names.
-fn maildir_of(person: Str) -> List<Text> {
+// The text of each file below a folder, in the order of their paths.
+fn files_under(folder: Str) -> List<Text> {
   var paths = List<Text>()
   scenarios.main_host().edit_disk(disk => {
-    paths = disk.files.keys().filter(path => path.contains("out/mailboxes/{person}/cur/"))
+    paths = disk.files.keys().filter(path => path.contains(folder))
   })
 
   paths.sorted().map(path => read_file(path) else panic("{path} was listed"))
 }
+
+fn maildir_of(person: Str) -> List<Text> { files_under("out/mailboxes/{person}/cur/") }
 
 fn header(text: Str, name: Str) -> Text { mime.Headers.parse(text).get_text(name) else "" }
 
@@ -189,6 +204,24 @@ test "a missing script, and a folder that's in use" with scenarios {
   })
 }
 
+test "a second run leaves the first one's files alone" with scenarios {
+  with_tool(() => {
+    _ = play_script(three_programs)
+    before = files_under("out/")
+    expect run_command("s.mail out")
+      == CommandResult { exit_code: 3, stderr: "mailplay: can't write out: it already exists\n" }
+    expect before.size == 9 and files_under("out/") == before
+  })
+}
+
+test "an unknown format writes nothing" with scenarios {
+  with_tool(() => {
+    ended = run_command("lunch out --format eml")
+    expect ended.exit_code == 2 and ended.stdout == "" and ended.stderr.contains("maildir")
+    expect files_under("out/").is_empty()
+  })
+}
+
 test "whatever fails, the folder is whole or absent" with scenarios {
   with_tool(() => check_all_or_nothing("lunch out"))
 }
@@ -282,6 +315,34 @@ test "a program can't have a list's message-id, nor a list a program's" with sce
   with_tool(() => expect_refused(script, problem))
 }
 
+test "a mistake in or above a setting has its own line" with scenarios {
+  (script, problem) = each(
+    ("program mutt\n  quote sideways\n", "1: there's already a program called mutt"),
+    (
+      "person dev\nmailing-list dev\n  reply-to all\n",
+      "3: expected 'sender' or 'list', but found 'all'",
+    ),
+    (
+      "person ann\nmailing-list dev\n  members ann\n  tag \"[dev]\"\n  members eve\n",
+      "5: there's no 'person eve' above this line",
+    ),
+  )
+
+  with_tool(() => expect_refused(script, problem))
+}
+
+test "an address with % or ! is a mistake" with scenarios {
+  address = "<bob{each("%", "!")}relay@x.example>"
+  with_tool(() => {
+    expect run_command("- out", input: "person ann\nperson bob {address}\n") == CommandResult {
+      exit_code: 1,
+      stderr: "mailplay: -:2: {address} isn't a plain ASCII mail address\n",
+    }
+
+    expect files_under("out/").is_empty()
+  })
+}
+
 test "a person's name that's too long for a folder is a mistake" with scenarios {
   script = "person {"a".repeat(255)} \"A\" <a@x.example>\nperson {"b".repeat(256)}"
     + each(" \"B\" <b@x.example>\n", "\n")
@@ -320,6 +381,31 @@ test "no length of anything in a script looks like a broken disk" with scenarios
 }
 
 // ---- Subjects and text ----
+
+test "each program changes the subject in its own way, and one drops the link" with scenarios {
+  with_tool(() => {
+    answers = play_script(three_programs)
+    (b, c, d) = (messages_in("bob/Sent")[0], messages_in("ann/Sent")[1], messages_in("cat/Sent")[0])
+    expect [b, c, d].map(text => header(text, "Subject")) == [
+      "AW: Lunch on Friday at noon",
+      "Re[2]: Lunch on Friday at noon",
+      "Re: Re[2]: Lunch on Friday at",
+    ]
+    expect header(b, "Date") == "Mon, 4 Mar 2024 12:05:00 +0100"
+    expect answers.map(held => held.verdicts().join(", ")) == [
+      "b recoverable, c recoverable, d headers_dropped",
+      "b recoverable, c recoverable",
+      "b recoverable, c recoverable, d headers_dropped",
+    ]
+  })
+}
+
+test "a backslash in quotes escapes only a quote or another backslash" with scenarios {
+  with_tool(() => {
+    _ = play_script(three_people + `ann sends "\\\\server\share \"new\"" to bob`)
+    expect header(messages_in("bob/Inbox")[0], "Subject") == `\\server\share "new"`
+  })
+}
 
 test "an indented comment is ignored, except in a message's text" with scenarios {
   with_tool(() => {
