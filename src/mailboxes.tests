@@ -118,8 +118,6 @@ fn Mail.in_field(self, field: Field) -> List<Text> {
 // Message number n is labeled mn.
 data Model { script: Text, mails: List<Mail> = [], members: List<(Who, Group)> = [] }
 
-fn is_message_line(line: Str) -> Bool { line.starts_with("m") and line.get(1) is some('0'..='9') }
-
 // Adds each step that the spec allows to the script, and expects the others to be refused. The
 // people in `fixed` have programs with a fixed id.
 fn model_of(steps: [Step], fixed: [Who] = []) -> Model {
@@ -248,13 +246,12 @@ fn line_for(step: Step, label: Str, target: Str) -> Text {
   line + "\n"
 }
 
-fn texts_in(played: Story, owner: PersonId, folder: Folder) -> List<Text> {
-  played.post.holdings(owner, folder)
-    .flat_map(held => { held.routes.map(route => copy_text(played, held, route)) })
-}
-
+// The text of each copy in one of a person's folders, as it would be written.
 fn copies(played: Story, who: Who, folder: Folder) -> List<Text> {
-  texts_in(played, PersonId(Int(who)), folder)
+  at = played.people.find_where(person => person.handle == who.name)
+    else panic("everyone is declared")
+  played.post.holdings(PersonId(at), folder)
+    .flat_map(held => held.routes.map(route => copy_text(played, held, route)))
 }
 
 fn addresses(head: mime.Headers, field: Field) -> List<Text> {
@@ -330,15 +327,40 @@ test "two messages share an id only if one person sent both, with a fixed id" (
   }
 }
 
+// What a spy adds to a script. A line is known by its position in that script.
+data Spy {
+  program: Text = "standard",
+  blind_copies: List<Int> = [],         // The lines whose messages the spy gets.
+  lines_after: Map<Int, Text> = Map(),  // What the spy does after a line.
+}
+
+fn with_spy(script: Str, spy: Spy) -> Text {
+  var spied_on = "person spy uses {spy.program}\n"
+  for at, line in script.lines() {
+    spied_on += if spy.blind_copies.has(at) { "{line} bcc spy\n" } else { "{line}\n" }
+    if spy.lines_after.get(at) is some(added) { spied_on += added }
+  }
+
+  spied_on
+}
+
+// The position of each message's line in a model's script, by the message's number.
+fn message_lines(script: Str) -> List<Int> {
+  var found = List<Int>()
+  for at, line in script.lines() {
+    if line.starts_with("m{found.size}:") { found.push(at) }
+  }
+
+  found
+}
+
 test "a blind copy of everything changes no byte of anyone else's inbox" (
   steps: List<Step>,
   fixed: List<Who>,
 ) {
   script = model_of(steps, fixed).script
-  with_spy = script.replace("m0:", "person spy\nm0:")
-    .lines()
-    .map(line => if is_message_line(line) { "{line} bcc spy" } else { line })
-  (plain, spied_on) = (story.play(script), story.play(with_spy.join("\n")))
+  spy = Spy { blind_copies: message_lines(script) }
+  (plain, spied_on) = (story.play(script), story.play(with_spy(script, spy)))
   for who in Who.all {
     expect copies(plain, who, :inbox) == copies(spied_on, who, :inbox)
   }
@@ -350,8 +372,8 @@ test "a member of every list changes no byte of anyone else's mailbox" (
 ) {
   script = model_of(steps, fixed).script
   joins = Group.all.map(group => "spy joins {group.name}\n").join("")
-  with_spy = script.replace("m0:", "person spy\n{joins}m0:")
-  (plain, spied_on) = (story.play(script), story.play(with_spy))
+  spy = Spy { lines_after: Map.of_pairs([(message_lines(script)[0] - 1, joins)]) }
+  (plain, spied_on) = (story.play(script), story.play(with_spy(script, spy)))
   for who in Who.all {
     for folder in Folder.all {
       expect copies(plain, who, folder) == copies(spied_on, who, folder)
@@ -384,51 +406,36 @@ data SpyMove { act: SpyAct, back: u8 }
 // gets only the blind copies that those need.
 data SpyScripts { busy: Text, quiet: Text }
 
-// The spy makes one move after each message or deletion in `script`, until the moves run out.
+// The spy makes one move after each line from the first message on, until the moves run out.
 fn with_active_spy(script: Str, program: SpyProgram, moves: [SpyMove]) -> SpyScripts {
-  var busy = "person spy uses {program.text}\n", quiet = copy busy
-  var sent = 0, moves_made = 0, deleted = Set<Int>(), used_openly = Set<Int>()
-  for line in script.lines() {
-    is_message = is_message_line(line)
-    busy += if is_message { "{line} bcc spy\n" } else { "{line}\n" }
-    quiet += "{line}\n"
-    sent += Int(is_message)
-    if sent == 0 { continue }
-
-    move = moves.get(moves_made) else continue
-    moves_made += 1
-    target = max(sent - 1 - Int(move.back) % 4, 0)
+  messages = message_lines(script)
+  var busy = Spy { program: program.text, blind_copies: messages }
+  var quiet = Spy { program: program.text }
+  var deleted = Set<Int>()
+  for made, move in moves.first_items(script.lines().size - messages[0]) {
+    at = messages[0] + made
+    target = max(messages.count(line => line <= at) - 1 - Int(move.back) % 4, 0)
     if deleted.has(target) { continue }
 
     action = "spy {move.act.verb} m{target} {move.act.rest}\n"
     if move.act is :delete {
-      busy += action
+      busy.lines_after[at] = action
       deleted.add(target)
     } else {
-      busy += "{action}  Look.\n"
-      quiet += if move.act.is_open { "{action}  Look.\n" } else { "wait 5m\n" }
-      if move.act.is_open { used_openly.add(target) }
+      busy.lines_after[at] = "{action}  Look.\n"
+      quiet.lines_after[at] = if move.act.is_open { "{action}  Look.\n" } else { "wait 5m\n" }
+      if move.act.is_open { quiet.blind_copies.push(messages[target]) }
     }
   }
 
-  quiet_lines = quiet.lines().map(line => {
-    if used_openly.any(at => line.starts_with("m{at}:")) { "{line} bcc spy" } else { line }
-  })
-
-  SpyScripts { busy, quiet: quiet_lines.join("\n") }
-}
-
-fn inbox_of(played: Story, who: Who) -> List<Text> {
-  at = played.people.find_where(person => person.handle == who.name)
-    else panic("everyone is declared")
-  texts_in(played, PersonId(at), :inbox)
+  SpyScripts { busy: with_spy(script, busy), quiet: with_spy(script, quiet) }
 }
 
 fn expect_spy_stays_hidden(scripts: SpyScripts) {
   (busy, quiet) = (story.play(scripts.busy), story.play(scripts.quiet))
   for who in Who.all {
-    inbox = inbox_of(busy, who)
-    expect inbox == inbox_of(quiet, who)
+    inbox = copies(busy, who, :inbox)
+    expect inbox == copies(quiet, who, :inbox)
 
     // The open moves are in both versions, so that comparison can't see into them. They may show
     // who sent them, but what they quote or attach mustn't name the spy.
