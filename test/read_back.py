@@ -74,66 +74,99 @@ def quoted(text):
     return '"' + text.replace('"', '\\"') + '"'
 
 
-def make_script(rng, steps, lists, fixed):
-    lines = ["start 2024-01-01T00:00:00.5Z"]
+def declare_people(fixed):
     for n, (who, name) in enumerate(PEOPLE.items()):
         program = PROGRAMS[n]
         if who in fixed:
-            lines.append(f"program fixed-{program} like {program}\n  message-id fixed")
+            yield f"program fixed-{program} like {program}\n  message-id fixed"
             program = f"fixed-{program}"
-        lines.append(f"person {who} {quoted(name)} uses {program} zone {'+-'[n % 2]}{n:02}:30")
-    mails, members = [], {via: set(rng.sample(sorted(PEOPLE), 5)) for via in lists}
-    for via, settings in lists.items():
-        lines += [
-            f"mailing-list {via} {quoted(settings.name)}",
-            f"  members {', '.join(sorted(members[via]))}",
-            f"  tag {quoted(settings.tag)}\n  footer {quoted(settings.footer)}",
-            f"  reply-to {settings.reply_to}\n  message-id {settings.message_id}",
-        ]
-    for step in range(steps):
-        if lists and rng.random() < 0.3:
-            who, via = rng.choice(sorted(PEOPLE)), rng.choice(sorted(lists))
-            lines.append(f"{who} {'leaves' if who in members[via] else 'joins'} {via}")
-            members[via] ^= {who}
+        yield f"person {who} {quoted(name)} uses {program} zone {'+-'[n % 2]}{n:02}:30"
 
-        verb = rng.choice(["sends", "replies to", "replies all to", "forwards", "deletes"])
-        parent = rng.choice(mails[-8:]) if mails and verb != "sends" else None
+
+def declare_lists(lists, members):
+    for via, settings in lists.items():
+        yield f"mailing-list {via} {quoted(settings.name)}"
+        yield f"  members {', '.join(sorted(members[via]))}"
+        yield f"  tag {quoted(settings.tag)}\n  footer {quoted(settings.footer)}"
+        yield f"  reply-to {settings.reply_to}\n  message-id {settings.message_id}"
+
+
+# The people that a program fills in for a message, and the lists, in the order of To and Cc.
+def filled_in(who, verb, parent, source):
+    people, to_lists, cc_lists = set(), [], []
+    if parent and verb != "forwards":
+        if source and LISTS[source].reply_to == "list":
+            to_lists = [source]
+        else:
+            people.add(parent.sender)
+        if "all" in verb:
+            people |= parent.shown - {who}
+            cc_lists = [via for via in parent.members if via not in to_lists]
+    return people, to_lists + cc_lists
+
+
+# Draws a script's lines, and keeps in `mails` what each of its messages should come out as.
+class ScriptWriter:
+    def __init__(self, rng, lists, fixed):
+        self.rng, self.lists, self.mails = rng, sorted(lists), []
+        self.members = {via: set(rng.sample(sorted(PEOPLE), 5)) for via in lists}
+        self.lines = ["start 2024-01-01T00:00:00.5Z"]
+        self.lines += [*declare_people(fixed), *declare_lists(lists, self.members)]
+
+    def join_or_leave(self):
+        who, via = self.rng.choice(sorted(PEOPLE)), self.rng.choice(self.lists)
+        self.lines.append(f"{who} {'leaves' if who in self.members[via] else 'joins'} {via}")
+        self.members[via] ^= {who}
+
+    def send_or_delete(self, label):
+        verb = self.rng.choice(["sends", "replies to", "replies all to", "forwards", "deletes"])
+        parent = self.rng.choice(self.mails[-8:]) if self.mails and verb != "sends" else None
         holders = sorted(parent.holders("inbox") if parent else PEOPLE)
         if not holders:
-            continue
-        who = rng.choice(holders)
+            return
+        who = self.rng.choice(holders)
         if parent and verb == "deletes":
             parent.deleted_by.add(who)
-            lines.append(f"{who} deletes {parent.label}")
-            continue
+            self.lines.append(f"{who} deletes {parent.label}")
+        else:
+            self.send(label, who, verb, parent)
 
-        to, blind = rng.sample(sorted(PEOPLE), 2)
-        shown, clauses, to_lists, cc_lists = {to}, f"to {to} bcc {blind}", [], []
-        source = parent and parent.copies(who, "inbox")[0]
-        if parent and lists and (picked := rng.choice(parent.copies(who, "inbox"))) != source:
-            source = picked
-            clauses += f" via {source}"
-        if parent and verb != "forwards":
-            if source and lists[source].reply_to == "list":
-                to_lists = [source]
-            else:
-                shown.add(parent.sender)
-            if "all" in verb:
-                shown |= parent.shown - {who}
-                cc_lists = [via for via in parent.members if via not in to_lists]
-        for via in rng.sample(sorted(lists), rng.randint(0, 2)) if lists else []:
-            to_lists = [other for other in to_lists if other != via]
-            cc_lists = [other for other in cc_lists if other != via] + [via]
-            clauses += f" cc {via}"
-        subject = None if parent else rng.choice(SUBJECTS)
-        text = rng.choice(TEXTS)
+    # One of a person's copies of the parent, and the clause that picks it if it isn't the first.
+    def draw_source(self, who, parent):
+        if not parent:
+            return None, ""
+        copies = parent.copies(who, "inbox")
+        source = self.rng.choice(copies) if self.lists else copies[0]
+        return source, "" if source == copies[0] else f" via {source}"
+
+    def send(self, label, who, verb, parent):
+        to, blind = self.rng.sample(sorted(PEOPLE), 2)
+        source, via_clause = self.draw_source(who, parent)
+        named_lists = self.rng.sample(self.lists, self.rng.randint(0, 2)) if self.lists else []
+        subject = None if parent else self.rng.choice(SUBJECTS)
+        text = self.rng.choice(TEXTS)
+
         action = f"{verb} {parent.label}" if parent else f"sends {quoted(subject)}"
-        lines.append(f"m{step}: {who} {action} {clauses}")
-        lines += ["  " + line for line in text.split("\n")]
-        reached = {via: set(members[via]) for via in to_lists + cc_lists}
-        heading = (f"m{step}", who, shown - {blind}, {blind})
-        mails.append(Mail(*heading, parent and parent.label, subject, text, reached, source))
-    return "\n".join(lines), mails
+        cc_clauses = "".join(f" cc {via}" for via in named_lists)
+        self.lines.append(f"{label}: {who} {action} to {to} bcc {blind}{via_clause}{cc_clauses}")
+        self.lines += ["  " + line for line in text.split("\n")]
+
+        # Whoever the line names moves to where it puts them.
+        people, filled_lists = filled_in(who, verb, parent, source)
+        shown = (people | {to}) - {blind}
+        lists = [via for via in filled_lists if via not in named_lists] + named_lists
+        members = {via: set(self.members[via]) for via in lists}
+        heading = (label, who, shown, {blind})
+        self.mails.append(Mail(*heading, parent and parent.label, subject, text, members, source))
+
+
+def make_script(rng, steps, lists, fixed):
+    writer = ScriptWriter(rng, lists, fixed)
+    for step in range(steps):
+        if lists and rng.random() < 0.3:
+            writer.join_or_leave()
+        writer.send_or_delete(f"m{step}")
+    return "\n".join(writer.lines), writer.mails
 
 
 def read_folder(out, form, who, folder):
@@ -274,30 +307,28 @@ def check_links(answers, held, mails, ids, ancestors):
     ]
 
 
-def check(script, mails, fixed, form, out):
-    subprocess.run(
-        [os.environ["PROGRAM"], "-", out, "--format", form], input=script.encode(), check=True
-    )
-    with open(f"{out}/truth.json", encoding="utf-8") as file:
-        truth = json.load(file)
-    entries = {one["label"]: one for tree in truth["conversations"] for one in tree["messages"]}
+def check_entries(entries, mails):
     assert {label: one["parent"] for label, one in entries.items()} == {
         mail.label: mail.parent for mail in mails
     }
+    for mail in (mail for mail in mails if mail.subject is not None):
+        is_cut = program_of(mail) == "old-phone"
+        expected = mail.subject[:30].rstrip() if is_cut else mail.subject
+        assert entries[mail.label]["subject"] == expected
+
+
+def check_sent_ids(entries, mails, fixed):
     sent_ids = [entries[mail.label]["message_id"] for mail in mails]
     for mail, message_id in zip(mails, sent_ids):
         if mail.sender in fixed:
             assert message_id == f"<{mail.sender}.fixed@example.com>"
         else:
             assert sent_ids.count(message_id) == 1
-    check_trees(out, truth, mails)
-    for mail in (mail for mail in mails if mail.subject is not None):
-        is_cut = program_of(mail) == "old-phone"
-        expected = mail.subject[:30].rstrip() if is_cut else mail.subject
-        assert entries[mail.label]["subject"] == expected
-    assert [answers["person"] for answers in truth["mailboxes"]] == list(PEOPLE)
 
-    by_label, attachments = {mail.label: mail for mail in mails}, 0
+
+# The Message-ID of every copy that anyone holds, by its label and its list. All its holders must
+# have the same one, and an id that a list gave must be on no other copy.
+def checked_copy_ids(truth, entries):
     ids = {(label, None): entry["message_id"] for label, entry in entries.items()}
     for answers in truth["mailboxes"]:
         for one in answers["inbox_copies"]:
@@ -306,29 +337,67 @@ def check(script, mails, fixed, form, out):
     for (_, via), message_id in ids.items():
         if via and LISTS[via].message_id == "replace":
             assert list(ids.values()).count(message_id) == 1
-    for answers in truth["mailboxes"]:
-        who, held, stored = answers["person"], {}, []
-        for folder in ["sent", "inbox"]:
-            assert answers[folder] == [mail.label for mail in mails if mail.copies(who, folder)]
-            expected = [(mail, via) for mail in mails for via in mail.copies(who, folder)]
-            copies = read_folder(out, form, who, folder)
-            for message, (mail, via) in zip(copies, expected, strict=True):
-                check_copy(message, mail, entries[mail.label], folder, via)
-                check_attachment(message, mail, by_label, entries)
-                attachments += message.is_multipart()
-                held.setdefault(mail.label, []).append(message)
-                if folder == "inbox":
-                    shown = dict(message_id=message["Message-ID"], subject=message["Subject"] or "")
-                    stored.append(dict(label=mail.label, list=via, **shown))
-        assert answers["inbox_copies"] == stored
-        check_links(answers, held, mails, ids, named_copies(mails, entries))
+    return ids
 
+
+# Checks a folder's copies against the script and the answers. Returns each as (label, message).
+def checked_folder(out, form, answers, folder, mails, entries):
+    who, by_label = answers["person"], {mail.label: mail for mail in mails}
+    assert answers[folder] == [mail.label for mail in mails if mail.copies(who, folder)]
+    expected = [(mail, via) for mail in mails for via in mail.copies(who, folder)]
+    found, stored = [], []
+    for message, (mail, via) in zip(read_folder(out, form, who, folder), expected, strict=True):
+        check_copy(message, mail, entries[mail.label], folder, via)
+        check_attachment(message, mail, by_label, entries)
+        found.append((mail.label, message))
+        shown = dict(message_id=message["Message-ID"], subject=message["Subject"] or "")
+        stored.append(dict(label=mail.label, list=via, **shown))
+    if folder == "inbox":
+        assert answers["inbox_copies"] == stored
+    return found
+
+
+# Checks every folder, link and thread. Returns every copy that it read.
+def checked_mailboxes(out, form, truth, mails, entries):
+    assert [answers["person"] for answers in truth["mailboxes"]] == list(PEOPLE)
+    ids, ancestors = checked_copy_ids(truth, entries), named_copies(mails, entries)
+    copies = []
+    for answers in truth["mailboxes"]:
+        held = {}
+        for folder in ["sent", "inbox"]:
+            for label, message in checked_folder(out, form, answers, folder, mails, entries):
+                held.setdefault(label, []).append(message)
+                copies.append(message)
+        check_links(answers, held, mails, ids, ancestors)
+    return copies
+
+
+# A script that led to no attachment, or missed a verdict that it allows, would check too little.
+def check_variety(truth, copies, mails, fixed):
     verdicts = {link["verdict"] for answers in truth["mailboxes"] for link in answers["links"]}
     usual = {"recoverable", "parent_missing", "headers_dropped"}
     assert verdicts - {"id_changed", "ambiguous"} == usual
     assert ("ambiguous" in verdicts) == bool(fixed)
     assert ("id_changed" in verdicts) == any(mail.members for mail in mails)
-    assert attachments > 0
+    assert any(message.is_multipart() for message in copies)
+
+
+def play(script, form, out):
+    subprocess.run(
+        [os.environ["PROGRAM"], "-", out, "--format", form], input=script.encode(), check=True
+    )
+    with open(f"{out}/truth.json", encoding="utf-8") as file:
+        return json.load(file)
+
+
+def check(script, mails, fixed, form, out):
+    truth = play(script, form, out)
+    entries = {one["label"]: one for tree in truth["conversations"] for one in tree["messages"]}
+    check_entries(entries, mails)
+    check_sent_ids(entries, mails, fixed)
+    check_trees(out, truth, mails)
+    copies = checked_mailboxes(out, form, truth, mails, entries)
+    check_variety(truth, copies, mails, fixed)
 
 
 # p7's program attaches what it forwards.
