@@ -1,14 +1,10 @@
 # mailplay
 
-Expands a short script of who replied to whom into test mailboxes. Each person has a mail program with its own habits of quoting, changing subjects and dropping reply headers. Beside the mailboxes are the true conversation trees, and a note on which links can still be recovered from headers. The same script always gives the same bytes.
+mailplay makes realistic test mailboxes for people who build webmail, so that they needn't read anyone's real mail. You write a short script of who wrote to whom, and give each person a mail program with its own habits of quoting, changing subjects and dropping reply headers. mailplay writes each person's mailbox, the true conversation trees, and a note on which links can still be recovered from the headers. Your tests can then compare your own threading with those answers. The same script always gives the same bytes.
 
-    stet build                                  # writes tmp/main
-    tmp/main examples/offsite.mail tmp/offsite
-    tmp/main examples/offsite.mail tmp/offsite-maildir --format maildir
+## A first run
 
-The first operand is the script, or `-` for standard input. The second is a folder that's new or empty, and it appears whole or not at all. An empty one is replaced, so it can't be `.` or a link. The exit code is 1 for a mistake in the script, which is reported with its line, 2 for a wrong command line or a script that can't be read, and 3 if the folder can't be written.
-
-## Scripts
+This script is [examples/lunch.mail](examples/lunch.mail):
 
     person ann "Ann Lee" <ann@acme.example> uses thunderbird zone +01:00
     person bob uses outlook
@@ -17,10 +13,64 @@ The first operand is the script, or `-` for standard input. The second is a fold
     plan: ann sends "Lunch on Friday" to bob bcc cat
       Shall we try the new place?
     yes: bob replies to plan
+      Yes, at noon.
     wait 2h
-    ann replies to yes cc cat
-    cat forwards plan to bob
-    ann deletes yes
+    too: cat replies to plan
+    booked: ann replies to yes cc cat
+
+Build the program, and play the script into a new folder:
+
+    stet build
+    tmp/main examples/lunch.mail tmp/lunch
+
+It prints nothing when it succeeds. Bob's reply is now in tmp/lunch/mailboxes/bob/Sent.mbox, in the style of Outlook:
+
+    From bob@example.com Mon Jan  8 09:05:00 2024
+    From: Bob <bob@example.com>
+    To: Ann Lee <ann@acme.example>
+    Subject: RE: Lunch on Friday
+    Date: Mon, 8 Jan 2024 09:05:00 +0000
+    Message-ID: <20240108090500.2f5c351d129270da@example.com>
+    In-Reply-To: <20240108090000.96c833bfc72f20ab@acme.example>
+    References: <20240108090000.96c833bfc72f20ab@acme.example>
+    X-Mailer: Microsoft Outlook
+    MIME-Version: 1.0
+    Content-Type: text/plain; charset=UTF-8
+    Content-Transfer-Encoding: 7bit
+
+    Yes, at noon.
+
+    -----Original Message-----
+    From: Ann Lee <ann@acme.example>
+    Date: Mon, 8 Jan 2024 10:00:00 +0100
+    To: Bob <bob@example.com>
+    Subject: Lunch on Friday
+
+    Shall we try the new place?
+
+The true conversation is in tmp/lunch/conversations.txt:
+
+    plan: ann sends "Lunch on Friday"
+      yes: bob replies to plan "RE: Lunch on Friday"
+        booked: ann replies to yes "RE: Lunch on Friday"
+      too: cat replies to plan "Re: Lunch on Friday"
+
+No mail reader could rebuild all of that from Cat's mailbox, because her phone drops reply headers and she never got Bob's reply. Her part of tmp/lunch/links.txt says so:
+
+    cat: 0 of 2 links recoverable
+      too -> plan    lost: the headers don't name plan
+      booked -> yes  lost: yes isn't in this mailbox, but the headers lead back to plan
+      threads by headers: (plan booked) (too)
+
+[examples/offsite.mail](examples/offsite.mail) is a longer script, with forwards and deletions.
+
+## The command
+
+The command is `tmp/main SCRIPT OUT`. SCRIPT is a file, or `-` for standard input. OUT is a folder that's new or empty, and it appears whole or not at all. An empty one is replaced, so it can't be `.` or a link. The mailboxes are mbox files, unless you add `--format maildir`.
+
+The exit code is 1 for a mistake in the script, which is reported with its line, 2 for a wrong command line or a script that can't be read, and 3 if the folder can't be written.
+
+## Scripts
 
 A statement begins at the margin, and a `#` at the start of a word begins a comment, indented or not, except in a message's text. Indented lines below a message are its text, and a message with none gets a few made-up lines. A comment at the margin ends the statement above it, so an indented line between it and the next statement is a mistake, unless it's blank or a comment. Names and labels are in lower case, and are declared before they're used. A person's name in the script names their folder, so it can have at most 255 characters. With over 64, it's too long for the default address, so give them one.
 
@@ -107,12 +157,14 @@ Full quoting makes a long thread large: one that's 300 replies deep takes 100 MB
 
 ## What's proved, and what's tested
 
+`stet prove` checks the proofs, which hold for every script. `stet test --scripts` runs the tests, which try only some.
+
 The proofs begin with a statement that has been parsed. They end just before anything is written, with the composed messages, the list of what each folder holds, and the data for truth.json. They don't rule out a panic or an endless loop.
 
 In the proofs, a reply header points to one message. In the files it has only that message's id, which others share if it's fixed.
 
-Proved:
-- **Statements.** One that's accepted changes who holds what as it says, and leaves earlier messages as they were. A message goes to exactly the people and lists that its line names or implies, as a child of the message that it names. A deletion takes only that person's copies. A label stands for one message, and a name in the script for one person or one list.
+These rules are proved:
+- **Statements.** A statement that's accepted changes who holds what as it says, and leaves earlier messages as they were. A message goes to exactly the people and lists that its line names or implies, as a child of the message that it names. A deletion takes only that person's copies. A label stands for one message, and a name in the script for one person or one list.
 - **Lists.** A person gets a list's copy exactly when the message is sent to that list while they're a member. Only declaring, joining and leaving change who's a member, and they leave earlier mail alone. A list is never a sender, a member or in Bcc.
 - **Folders.** A folder lists exactly the messages that its owner sent or received and didn't delete, once each, with every copy that came there and no other.
 - **Blind copies.** The sender's own copy has exactly the Bcc list that was sent. A received copy has none, and nobody who gets a blind copy is in that message's To or Cc. Apart from those that its line names, a reply or a follow-up goes only to people and lists that the original showed, or to the list whose copy it answers.
@@ -123,18 +175,18 @@ Proved:
 - **Trees.** Each message is in one tree, once, directly under its true parent.
 - **The data for truth.json.** It has those trees, folders and verdicts, under the right labels, with each message's sender, date and subject. `inbox_copies` has the label and the list of each copy in the inbox, and of no other.
 
-Only tested:
-- Parsing a script, passing its statements on one by one, and that a valid script is accepted.
-- Turning the messages, the folders and that data into mail text and files. That includes writing Message-IDs, and putting each copy in the right person's file.
-- That `start` and `wait` set the right time, that a person gets the program that the script describes, and that a message follows its other habits, including which reply headers it keeps.
-- That two messages share no id but a fixed one, and that a script without `fixed` gives the bytes that it gave before that habit was added.
-- That nobody is listed twice in To, Cc or Bcc, and that no copy is stored or listed twice.
-- The order of a person's copies from several lists, and so which of those is answered without `via`.
-- What a list changes in its copy, and that no copy's text shows who's a member.
-- Typed text, subjects, quoting and attachments, and so that they come from the right copy, and that no blind copy shows in a quoted or forwarded message.
-- That text reads back as it was written, with no `>` added in an mbox.
-- The threads by headers, the order of a message's children, and in truth.json the addresses, the Message-IDs, the copies' subjects, and the order of the folders' labels and copies.
+These are only tested:
+- A script is parsed rightly, its statements are passed on one by one, and a valid script is accepted.
+- The messages, the folders and that data are turned into the right mail text and files. That includes writing Message-IDs, and putting each copy in the right person's file.
+- `start` and `wait` set the right time, and a person gets the program that the script describes. A message follows that program's other habits, including which reply headers it keeps.
+- Two messages share no id but a fixed one.
+- Nobody is listed twice in To, Cc or Bcc, and no copy is stored or listed twice.
+- A person's copies from several lists are in the right order, which decides the one that's answered without `via`.
+- A list changes its copy as its settings say, and no copy's text shows who's a member.
+- Typed text, subjects, quotations and attachments are right, and come from the right copy. No blind copy shows in a quoted or forwarded message.
+- Text reads back as it was written, with no `>` added in an mbox.
+- The threads by headers are right, and so is the order of a message's children. In truth.json, so are the addresses, the Message-IDs, the copies' subjects, and the order of the folders' labels and copies.
 
-Generated scripts are compared with a plain model. They're also played with a spy who gets a blind copy of everything, and who forwards, replies and deletes. Nobody else's inbox may differ by a byte, apart from the messages that the spy sends them, which name the spy only as their sender. Nor may anyone else's mailbox differ when a spy joins every list. Python's mail library reads back the built program's output in both formats, attachments included.
+The tests in [src/whole_program](src/whole_program) compare generated scripts with a plain model. They also play them with a spy who gets a blind copy of everything, and who forwards, replies and deletes. Nobody else's inbox may differ by a byte, apart from the messages that the spy sends them, which name the spy only as their sender. Nor may anyone else's mailbox differ when a spy joins every list. In [test/read_back.py](test/read_back.py), Python's mail library reads back the built program's output in both formats, attachments included.
 
-Checked at run time: that a wait isn't negative, that a link or a deletion names a message that exists, and that a list's copy is of a message that went to that list.
+The program checks as it runs that a wait isn't negative, that a link or a deletion names a message that exists, and that a list's copy is of a message that went to that list.

@@ -12,6 +12,9 @@ import ./truth { Mailbox, Truth }
 
 const example: [u8] = embed "../examples/offsite.mail"
 
+const first_run: [u8] = embed "../examples/lunch.mail"
+const readme: [u8] = embed "../README.md"
+
 const lunch = """
   person ann
   person bob
@@ -165,6 +168,20 @@ test "the example plays" with scenarios {
 }
 
 // Users keep the output in their own tests, so a change to any byte of it has to be deliberate.
+test "README.md shows its first run's script and output as they are" with scenarios {
+  with_tool(() => {
+    expect run_command("- out", input: first_run) == CommandResult {}
+    for shown in [
+      first_run.utf8_lossy(),
+      written("mailboxes/bob/Sent.mbox"),
+      written("conversations.txt"),
+      "cat: {written("links.txt").cut_text("\ncat: ").1 else panic("cat has links")}",
+    ] {
+      expect readme.contains(shown.lines().map(line => copy "    {line}".trim_end()).join("\n"))
+    }
+  })
+}
+
 test "one script's output has exactly these bytes, even with 'message-id new'" with scenarios {
   script = """
     program mine like gmail
