@@ -154,8 +154,14 @@ fn messages_held(played: Story, owner: PersonId, stored: [CopyId]) -> List<Messa
   held
 }
 
-// The messages that a reader finds who looks up each Message-ID in a mailbox.
-type IdIndex = Map<Str, Set<MessageId>>
+// The messages that a mailbox holds under one Message-ID. Most ids have just one, and keeping the
+// first out of the set saves allocating a set for each of those.
+data Sharers { first: MessageId, others: Set<MessageId> = Set() }
+
+fn Sharers.has(self, message: MessageId) -> Bool { @first == message or @others.has(message) }
+
+// What a reader finds who looks up each Message-ID in a mailbox.
+type IdIndex = Map<Str, Sharers>
 
 spec fn is_index_of(ids: IdIndex, played: Story, owner: PersonId) -> Bool {
   every id: Str {
@@ -179,7 +185,8 @@ fn index_ids(played: Story, owner: PersonId, stored: [CopyId]) -> IdIndex {
       }
     }
 
-    ids.get_or_insert(played.id_of(one), Set()).add(one.message)
+    edit found = ids.get_or_insert(played.id_of(one), Sharers { first: one.message })
+    if found.first != one.message { found.others.add(one.message) }
   }
 
   ids
@@ -239,5 +246,6 @@ fn look_up(played: Story, ids: IdIndex, named: CopyId) -> Match {
 
   found = ids.get(played.id_of(named)) else return :absent
   if not found.has(named.message) { return :absent }
-  if found.all(held => held == named.message) { :alone } else { :among_others }
+  is_alone = found.first == named.message and found.others.all(held => held == named.message)
+  if is_alone { :alone } else { :among_others }
 }

@@ -7,16 +7,16 @@ import ./story { Story }
 // first, and the threads and the messages in each keep that order.
 pub fn by_headers(played: Story, stored: [CopyId]) -> List<List<MessageId>> {
   var groups = Groups {}
-  for held in stored {
-    own = groups.number_of(played.id_of(held))
+  own_ids = stored.map(held => groups.number_of(played.id_of(held)))
+  for at, held in stored {
     for named in played.message(held.message).reply_headers.ancestors() {
-      groups.join(own, groups.number_of(played.id_of(named)))
+      groups.join(own_ids[at], groups.number_of(played.id_of(named)))
     }
   }
 
   var threads = Map<Int, List<MessageId>>()
-  for held in stored {
-    edit thread = threads.get_or_insert(groups.leader(groups.number_of(played.id_of(held))), [])
+  for at, held in stored {
+    edit thread = threads.get_or_insert(groups.leader(own_ids[at]), [])
     if thread.last() != held.message { thread.push(held.message) }
   }
 
