@@ -24,13 +24,16 @@ pub data Person {
   zone: time.Offset = 0,  // In minutes east of UTC.
 }
 
-pub fn Person.domain(self) -> Str { checked(@address.cut_last('@').1) }
+pub fn Person.domain(self) -> Str {
+  @address.cut_last('@').1 else panic("an address was checked when it was read")
+}
 
 // An address with a stray dot, such as a..b@example.com, is valid only with quotes around "a..b".
-pub fn Person.header_address(self) -> Text { checked(smtp.Address.parse(@address)).smtp_text() }
-
-// Unwraps what every valid address has. `read_contact` refuses the others.
-fn checked<T>(take part: T?) -> T { part else panic("an address was checked when it was read") }
+pub fn Person.header_address(self) -> Text {
+  local = @address.cut_last('@').0
+  has_stray_dot = local.starts_with(".") or local.ends_with(".") or local.contains("..")
+  if has_stray_dot { "\"{local}\"@{@domain()}" } else { @address }
+}
 
 pub data MailingList {
   contact: Person,  // A header names a list just as it names a person.

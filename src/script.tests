@@ -14,6 +14,15 @@ test "a person needs only a handle" {
   )
 }
 
+test "a header quotes just the addresses that the SMTP library does" {
+  local = each("?", "a?", "?a", "a?a", "a.?", "?.a", "a?.", ".?a", "a..?")
+    .replace("?", "{Char(u8(each(0x20..0x7f)))}")
+  address = "{local}@{each("X.example", "[1.2.3.4]", "[IPv6:::1]")}"
+  if smtp.Address.parse(address) is some(accepted) {
+    expect Person { handle: "ann", name: "", address }.header_address() == accepted.smtp_text()
+  }
+}
+
 test "a new message" {
   expect parsed("plan: ann sends \"Lunch\" to bob, cc cc dan bcc eve\n  Hi\n\n  Ann")
     == :message(Draft {
